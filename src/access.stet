@@ -1,0 +1,43 @@
+// Who may call what. The operator lists each kind of caller in a setting, as name:token pairs.
+import error
+import settings
+import server/auth
+import server/config
+import server/http { SignedIn }
+import server/verbs { NoDatabase }
+
+// The roles aren't ranks: none of them includes another.
+type Role = app
+
+pub type Callers { lists: List<(Role, config.Tokens)> }
+
+pub fn Callers.from_settings() -> Callers { Callers { lists: [(:app, tokens_in("APP_TOKENS"))] } }
+
+fn tokens_in(setting: Literal) -> config.Tokens {
+  if settings.has(setting) { config.tokens_from_env(setting) } else { config.empty_tokens() }
+}
+
+pub fn Callers.sign_in(self, request: http.SignInRequest) -> auth.SignIn<Text> {
+  for (role, tokens) in @lists {
+    if auth.verify_token(request.bearer(), tokens) is some(proof) {
+      return auth.by_proof(proof, Int(role))
+    }
+  }
+
+  :unknown
+}
+
+fn check_role(caller: SignedIn<Text>, allowed: [Role]) {
+  if not allowed.any(role => Int(role) == caller.role) { fail error.forbidden() }
+}
+
+// A ride-hailing app, which posts what its riders do.
+pub check App { pub caller: SignedIn<Text> }
+
+pub App is verbs.Caller<Text> {
+  checks = ["app"]
+  fn admit(take by: SignedIn<Text>, _given: (), edit _tx: NoDatabase) -> App {
+    check_role(by, [:app])
+    App { caller: by }
+  }
+}

@@ -1,0 +1,54 @@
+// The hexagonal grid. It's laid over plain latitude and longitude, so its cells are regular near
+// the equator, as in Singapore, and narrower from east to west further away.
+import json { Json }
+
+pub type Latitude = F64 where -90.0 <= it <= 90.0
+pub type Longitude = F64 where -180.0 <= it <= 180.0
+
+// A hexagon with a corner at the top, in axial coordinates: q grows to the east, and r to the
+// north-east. Cells are stored, so the grid can't be moved or resized without a migration.
+pub data Cell is Json { q: Int, r: Int }
+pub Cell is Ordered
+
+const edge_meters = 500.0
+const meters_per_degree = 111_195.0
+
+// The distances between the centers of cells in one row, and between rows, in degrees.
+const column_width = F64(3).sqrt() * edge_meters / meters_per_degree
+const row_height = 1.5 * edge_meters / meters_per_degree
+
+// Returns the cell whose center is nearest.
+pub fn cell_at(lat: Latitude, lon: Longitude) -> Cell {
+  r = lat / row_height
+  q = lon / column_width - r / 2.0
+  s = -q - r
+
+  // The three coordinates add up to 0, so the one that rounds worst is found from the other two.
+  (q_error, r_error, s_error) = (rounding_error(q), rounding_error(r), rounding_error(s))
+  if q_error > r_error and q_error > s_error {
+    Cell { q: -nearest(r) - nearest(s), r: nearest(r) }
+  } else if r_error > s_error {
+    Cell { q: nearest(q), r: -nearest(q) - nearest(s) }
+  } else {
+    Cell { q: nearest(q), r: nearest(r) }
+  }
+}
+
+fn nearest(x: F64) -> Int {
+  x.round().to_int() else panic("a coordinate is a small number")
+}
+
+fn rounding_error(x: F64) -> F64 { (x.round() - x).abs() }
+
+pub data Point is Json { lat: F64, lon: F64 }
+
+pub fn Cell.center(self) -> Point {
+  Point { lat: F64(@r) * row_height, lon: (F64(@q) + F64(@r) / 2.0) * column_width }
+}
+
+pub fn Cell.neighbors(self) -> List<Cell> {
+  [(1, 0), (0, 1), (-1, 1), (-1, 0), (0, -1), (1, -1)].map(((dq, dr)) => Cell {
+    q: @q + dq,
+    r: @r + dr,
+  })
+}
