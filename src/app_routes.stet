@@ -4,24 +4,42 @@ import json { Json }
 import server/http { Request, Response }
 import server/verbs { Verbs }
 import ./access { App }
+import ./bookings { Booking, Event, RideRequest }
 import ./grid { Latitude, Longitude }
 import ./inputs { Name }
-import ./state { database, RideRequest }
+import ./state { database }
 
-pub fn add_routes(edit router: http.Router<Text>) { router.write("POST /requests", post_request) }
+pub fn add_routes(edit router: http.Router<Text>) {
+  router.write("POST /requests", post_request)
+  router.write("POST /cancellations", post_cancellation)
+  router.write("POST /pickups", post_pickup)
+}
 
 data NewRequest is Json { request: Name, rider: Name, at: Moment, lat: Latitude, lon: Longitude }
+data Ending is Json { request: Name, at: Moment }
 
 fn post_request(app: App, request: Request, new: NewRequest) -> Response {
-  database.write(request, app.caller, (state, tx) => {
-    inputs.check_not_in_future(new.at, tx.now)
-    key = (app.caller.id, new.request)
-    posted = RideRequest { rider: new.rider, at: new.at, cell: grid.cell_at(new.lat, new.lon) }
-    if state.bookings.get(key) is some(known) and known != posted {
-      fail error.conflict("That id belongs to a different request.", code: "id_reused")
-    }
+  posted = RideRequest { rider: new.rider, at: new.at, cell: grid.cell_at(new.lat, new.lon) }
+  save(app, request, new.request, :requested(posted))
+}
 
-    state.bookings.put(key, posted)
-    http.empty(204)
+fn post_cancellation(app: App, request: Request, ending: Ending) -> Response {
+  save(app, request, ending.request, :canceled(ending.at))
+}
+
+fn post_pickup(app: App, request: Request, ending: Ending) -> Response {
+  save(app, request, ending.request, :picked_up(ending.at))
+}
+
+// Responds with 202 if the event has to wait for its request. No response says anything about the
+// trip, which other apps' requests may be part of.
+fn save(app: App, request: Request, id: Str, event: Event) -> Response {
+  database.write(request, app.caller, (state, tx) => {
+    inputs.check_not_in_future(event.time(), tx.now)
+    key = (app.caller.id, id)
+    booking = (state.bookings.get(key) else Booking {}).with_event(event)
+      else fail error.conflict("That id belongs to a different request.", code: "id_reused")
+    state.bookings.put(key, booking)
+    http.empty(if booking.request is none { 202 } else { 204 })
   })
 }

@@ -32,6 +32,15 @@ fn ask(app: Str, id: Str, rider: Str, minute: Int, place: Place = downtown) -> R
   client(app).post("/requests", body.put("lat", place.lat).put("lon", place.lon).finish())
 }
 
+fn cancel(app: Str, id: Str, minute: Int) -> Reply {
+  client(app)
+    .post("/cancellations", json.object().put("request", id).put("at", at(minute)).finish())
+}
+
+fn pick_up(app: Str, id: Str, minute: Int) -> Reply {
+  client(app).post("/pickups", json.object().put("request", id).put("at", at(minute)).finish())
+}
+
 test "a request may be sent again, but its id can't be reused, even after a crash" {
   with_server(() => {
     expect ask("red", "1", "ann", 0).status() == 204
@@ -53,5 +62,15 @@ test "a request needs a token, a rider, a real place and a time that has come" {
     expect ask("red", "1", "ann", 0, Place { lat: 103.8, lon: 1.3 }).status() == 400
     expect ask("red", "1", "ann", 543).text_at("error") == "in_future"
     expect ask("red", "1", "ann", 542).status() == 204
+  })
+}
+
+test "a cancellation or a pickup may arrive before its request" {
+  with_server(() => {
+    expect cancel("red", "1", 5).status() == 202 and pick_up("red", "2", 9).status() == 202
+    expect ask("red", "1", "ann", 0).status() == 204
+    expect cancel("red", "1", 5).status() == 204
+    expect cancel("blue", "1", 5).status() == 202  // This isn't red's request.
+    expect pick_up("red", "1", 543).text_at("error") == "in_future"
   })
 }

@@ -1,15 +1,12 @@
 // The stored data, and the rules that every change to it has to pass.
 import server/saved_state { Tx }
 import server/store
-import ./grid { Cell }
-
-// The rider's exact position isn't kept.
-pub data RideRequest { rider: Text, at: Moment, cell: Cell }
+import ./bookings { Booking }
 
 // An app's name, and its own id for a request.
 pub type BookingKey = (Text, Text)
 
-pub type State { pub bookings: store.Table<BookingKey, RideRequest, store.OnDisk> = store.Table() }
+pub type State { pub bookings: store.Table<BookingKey, Booking, store.OnDisk> = store.Table() }
 
 pub State is store.Tables
 
@@ -17,11 +14,14 @@ pub const database = saved_state.Database<State>.new()
 
 pub State is saved_state.Stored {
   fn rules(before: State, after: State, edit tx: Tx) {
-    State { bookings } = after
+    State { bookings: _ } = after  // A new table won't compile until it's listed here.
 
-    tx.guard_rule(
-      "what an app has posted is kept",
-      bookings.all_old_rows(before.bookings, _ => false),
-    )
+    nothing_lost = after.bookings.all_changes(before.bookings, (_, old_booking, new_booking) => {
+      was = old_booking else return true
+      new_booking is some(booking) and booking.keeps(was)
+    })
+
+    kept_nothing_lost = tx.keeps_rule("what an app has posted is kept", nothing_lost)
+    proved require kept_nothing_lost
   }
 }

@@ -1,0 +1,60 @@
+// What an app has said about one of its requests. The request, its cancellation and its pickup may
+// arrive in any order, and any number of times.
+import ./grid { Cell }
+
+// The rider's exact position isn't kept.
+pub data RideRequest { rider: Text, at: Moment, cell: Cell }
+
+pub data Booking {
+  request: RideRequest? = none,
+  canceled_at: Moment? = none,
+  picked_up_at: Moment? = none,
+}
+
+pub type Event = requested(RideRequest) | canceled(Moment) | picked_up(Moment)
+
+pub fn Event.time(self) -> Moment {
+  match self {
+    :requested(request) => request.at
+    :canceled(at) | :picked_up(at) => at
+  }
+}
+
+// Returns none if the booking is for a different request. Of two cancellations or two pickups, the
+// later one counts, whichever arrives first.
+pub fn Booking.with_event(self, event: Event) -> Booking? {
+  claim (result is none) == (event is :requested(new) and @request is some(known) and known != new)
+  claim if result is some(booking) { booking.keeps(self) and booking.keeps(only(event)) }
+
+  match event {
+    :requested(request) if @request is some(known) and known != request => none
+    :requested(request) => Booking { ..self, request }
+    :canceled(at) => Booking { ..self, canceled_at: max(at, @canceled_at else at) }
+    :picked_up(at) => Booking { ..self, picked_up_at: max(at, @picked_up_at else at) }
+  }
+}
+
+spec fn only(event: Event) -> Booking {
+  match event {
+    :requested(request) => Booking { request }
+    :canceled(at) => Booking { canceled_at: at }
+    :picked_up(at) => Booking { picked_up_at: at }
+  }
+}
+
+pub proof fn order_and_repeats_change_nothing(booking: Booking, a: Event, b: Event) {
+  claim booking.with_event(a)?.with_event(b) == booking.with_event(b)?.with_event(a)
+  claim booking.with_event(a)?.with_event(a) == booking.with_event(a)
+}
+
+// Whether this booking has everything that an earlier version of it had.
+pub fn Booking.keeps(self, earlier: Booking) -> Bool {
+  (earlier.request is none or @request == earlier.request)
+    and is_no_earlier(@canceled_at, earlier.canceled_at)
+    and is_no_earlier(@picked_up_at, earlier.picked_up_at)
+}
+
+fn is_no_earlier(new_time: Moment?, old_time: Moment?) -> Bool {
+  was = old_time else return true
+  new_time is some(at) and at >= was
+}
