@@ -4,9 +4,10 @@ import json { Json }
 import server/http { Request, Response }
 import server/verbs { Verbs }
 import ./access { App }
-import ./bookings { Booking, Event, RideRequest }
+import ./bookings { Event, RideRequest }
 import ./grid { Latitude, Longitude }
 import ./inputs { Name }
+import ./rides
 import ./state { database }
 
 pub fn add_routes(edit router: http.Router<Text>) {
@@ -36,10 +37,18 @@ fn post_pickup(app: App, request: Request, ending: Ending) -> Response {
 fn save(app: App, request: Request, id: Str, event: Event) -> Response {
   database.write(request, app.caller, (state, tx) => {
     inputs.check_not_in_future(event.time(), tx.now)
-    key = (app.caller.id, id)
-    booking = (state.bookings.get(key) else Booking {}).with_event(event)
-      else fail error.conflict("That id belongs to a different request.", code: "id_reused")
-    state.bookings.put(key, booking)
+    booking = rides.record(edit state, (app.caller.id, id), event) catch rides.Refusal(refusal) {
+      fail conflict_for(refusal)
+    }
+
     http.empty(if booking.request is none { 202 } else { 204 })
   })
+}
+
+fn conflict_for(refusal: rides.Refusal) -> error.Error {
+  match refusal {
+    :id_reused => error.conflict("That id belongs to a different request.", code: "id_reused")
+    :trip_too_long =>
+      error.conflict("That rider's trip has too many requests.", code: "trip_too_long")
+  }
 }

@@ -2,19 +2,43 @@
 import server/saved_state { Tx }
 import server/store
 import ./bookings { Booking }
+import ./trips { Trip }
 
 // An app's name, and its own id for a request.
 pub type BookingKey = (Text, Text)
 
-pub type State { pub bookings: store.Table<BookingKey, Booking, store.OnDisk> = store.Table() }
+// When a trip started, and its rider.
+pub type TripKey = (Moment, Text)
+
+pub type State {
+  pub bookings: store.Table<BookingKey, Booking, store.OnDisk, BookingIndexes> = store.Table(),
+
+  // These follow from the bookings, and only rides.stet edits them.
+  pub trips: store.Table<TripKey, Trip, store.OnDisk, TripIndexes> = store.Table(),
+}
 
 pub State is store.Tables
 
 pub const database = saved_state.Database<State>.new()
 
+// Requests from the same instant come in the order of their keys, and not of their arrival.
+pub data BookingIndexes { rider: store.Index<(Text, Moment)> }
+
+BookingIndexes is store.Indexes<BookingKey, Booking> {
+  fn add_keys(edit self, _key: BookingKey, booking: Booking) {
+    if booking.request is some(request) { @rider.add((request.rider, request.at)) }
+  }
+}
+
+pub data TripIndexes { rider: store.Index<(Text, Moment)> }
+
+TripIndexes is store.Indexes<TripKey, Trip> {
+  fn add_keys(edit self, key: TripKey, _trip: Trip) { @rider.add((key.1, key.0)) }
+}
+
 pub State is saved_state.Stored {
   fn rules(before: State, after: State, edit tx: Tx) {
-    State { bookings: _ } = after  // A new table won't compile until it's listed here.
+    State { bookings: _, trips: _ } = after  // A new table won't compile until it's listed here.
 
     nothing_lost = after.bookings.all_changes(before.bookings, (_, old_booking, new_booking) => {
       was = old_booking else return true
@@ -23,5 +47,17 @@ pub State is saved_state.Stored {
 
     kept_nothing_lost = tx.keeps_rule("what an app has posted is kept", nothing_lost)
     proved require kept_nothing_lost
+
+    new_requests =
+      after.bookings.total_change(before.bookings, it => if it.request is none { 0 } else { 1 })
+    counted_requests = after.trips.total_change(before.trips, trip => trip.requests)
+    tx.guard_rule("the trips account for every request", counted_requests == new_requests)
+
+    new_pickups = after.bookings.total_change(before.bookings, it => {
+      if it.request is none or it.picked_up_at is none { 0 } else { 1 }
+    })
+
+    counted_pickups = after.trips.total_change(before.trips, trip => trip.pickups)
+    tx.guard_rule("the trips account for every pickup", counted_pickups == new_pickups)
   }
 }

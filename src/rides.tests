@@ -1,0 +1,72 @@
+import sim
+import ./grid { Cell }
+
+fn minute(n: Int) -> Moment { Moment.epoch() + n * 1m }
+
+fn requested(rider: Str, at: Int, q: Int = 0) -> Event {
+  :requested(RideRequest { rider, at: minute(at), cell: Cell { q, r: 0 } })
+}
+
+fn post(edit state: State, id: Int, event: Event) { _ = record(edit state, ("red", "{id}"), event) }
+
+// Each trip's first minute, and its number of requests.
+fn summary(state: State) -> List<(Int, Int)> {
+  state.trips.all().values().map(trip => (trip.started_at.seconds() / 60, trip.requests))
+}
+
+test "late news joins trips, moves their start and splits them" {
+  var state = State {}
+  post(edit state, 1, requested("ann", 10))
+  post(edit state, 2, requested("ann", 110))
+  expect summary(state) == [(10, 1), (110, 1)]
+  post(edit state, 3, requested("ann", 60))
+  expect summary(state) == [(10, 3)]
+  post(edit state, 4, requested("ann", 5))
+  expect summary(state) == [(5, 4)]
+  post(edit state, 1, :picked_up(minute(20)))
+  expect summary(state) == [(5, 2), (60, 2)]
+}
+
+test "a trip at its limit takes no more requests, but is still served" {
+  var state = State {}
+  for id in 0..max_requests_per_trip {
+    state.bookings.put(
+      ("red", "{id}"),
+      Booking {}.with_event(requested("ann", id)) else panic("new"),
+    )
+  }
+
+  post(edit state, 0, :canceled(minute(1)))
+  var refused = copy state
+  expect post(edit refused, -1, requested("ann", 7)) fails Refusal.trip_too_long
+  post(edit state, 999, :picked_up(minute(1000)))
+  expect state.trips.all().values().map(trip => (trip.requests, trip.pickups)) == [(1000, 1)]
+}
+
+// Times are in steps of 10 minutes, so that ties and exact deadlines are common.
+type Step = Int where 0 <= it <= 24
+data Story { is_ann: Bool, at: Step, canceled_after: Step?, picked_up_after: Step? }
+
+test "in whatever order events arrive, the trips are the fold of each whole history" (
+  stories: List<Story>,
+) {
+  var events = List<(Int, Event)>()
+  for id, story in stories {
+    at = story.at * 10
+    events.push((id, requested(if story.is_ann { "ann" } else { "anna" }, at, q: id)))
+    if story.canceled_after is some(n) { events.push((id, :canceled(minute(at + n * 5 - 5)))) }
+    if story.picked_up_after is some(n) { events.push((id, :picked_up(minute(at + n * 4 - 4)))) }
+  }
+
+  var state = State {}
+  while not events.is_empty() {
+    (id, event) = events.swap_remove(Sim.below(events.size))
+    post(edit state, id, event)
+    for rider in ["ann", "anna"] {
+      history = state.bookings.all().values().filter(booking => booking.request?.rider == rider)
+      stored = state.trips.all().to_list().filter((((_, whose), _)) => whose == rider)
+      expect stored.map(((_, trip)) => trip)
+        == trips.fold(history.map(attempt_of).sorted_by(a => a.at))
+    }
+  }
+}
