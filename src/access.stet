@@ -7,11 +7,13 @@ import server/http { SignedIn }
 import server/verbs { NoDatabase }
 
 // The roles aren't ranks: none of them includes another.
-type Role = app
+type Role = planner | app
 
 pub type Callers { lists: List<(Role, config.Tokens)> }
 
-pub fn Callers.from_settings() -> Callers { Callers { lists: [(:app, tokens_in("APP_TOKENS"))] } }
+pub fn Callers.from_settings() -> Callers {
+  Callers { lists: [(:planner, tokens_in("PLANNER_TOKENS")), (:app, tokens_in("APP_TOKENS"))] }
+}
 
 fn tokens_in(setting: Literal) -> config.Tokens {
   if settings.has(setting) { config.tokens_from_env(setting) } else { config.empty_tokens() }
@@ -39,5 +41,16 @@ pub App is verbs.Caller<Text> {
   fn admit(take by: SignedIn<Text>, _given: (), edit _tx: NoDatabase) -> App {
     check_role(by, [:app])
     App { caller: by }
+  }
+}
+
+// Someone who may see every cell.
+pub check Planner {}
+
+pub Planner is verbs.Caller<Text> {
+  checks = ["planner"]
+  fn admit(take by: SignedIn<Text>, _given: (), edit _tx: NoDatabase) -> Planner {
+    check_role(by, [:planner])
+    Planner {}
   }
 }

@@ -1,7 +1,7 @@
 // These tests run the real server on a simulated network, disk and clock.
 import json
 import time
-import server/scenarios { Reply, TestClient, anonymous, as_user, kill, start }
+import server/scenarios { Reply, TestClient, anonymous, as_user, kill, start, wait }
 
 with scenarios
 
@@ -10,7 +10,12 @@ fn token_of(name: Str) -> Text { "{name}-token-for-these-tests" }
 fn listed(names: [Str]) -> Text { names.map(name => "{name}:{token_of(name)}").join(",") }
 
 fn with_server(scene: fn()) {
-  scenarios.run(main, settings: ["APP_TOKENS={listed(["red", "blue"])}"], scene)
+  settings: List<Text> = [
+    "APP_TOKENS={listed(["red", "blue"])}",
+    "PLANNER_TOKENS={listed(["planner"])}",
+  ]
+
+  scenarios.run(main, settings: settings, scene)
 }
 
 fn client(name: Str) -> TestClient {
@@ -39,6 +44,15 @@ fn cancel(app: Str, id: Str, minute: Int) -> Reply {
 
 fn pick_up(app: Str, id: Str, minute: Int) -> Reply {
   client(app).post("/pickups", json.object().put("request", id).put("at", at(minute)).finish())
+}
+
+fn report(name: Str, path: Str, from: Int = 0, to: Int = 1440) -> Reply {
+  client(name).get("{path}?from={at(from)}&to={at(to)}")
+}
+
+// The served, abandoned and open trips at this path in a reply.
+fn outcomes(reply: Reply, path: Str) -> (Int, Int, Int) {
+  (reply.int_at("{path}.served"), reply.int_at("{path}.abandoned"), reply.int_at("{path}.open"))
 }
 
 test "a request may be sent again, but its id can't be reused, even after a crash" {
@@ -72,5 +86,44 @@ test "a cancellation or a pickup may arrive before its request" {
     expect cancel("red", "1", 5).status() == 204
     expect cancel("blue", "1", 5).status() == 202  // This isn't red's request.
     expect pick_up("red", "1", 543).text_at("error") == "in_future"
+  })
+}
+
+test "six requests on two apps are one trip, at the place and time of the first" {
+  with_server(() => {
+    for i in reverse 0..6 {
+      app = if i % 2 == 0 { "red" } else { "blue" }
+      _ = ask(app, "{i}", "ann", 14 + i * 5, if i == 0 { downtown } else { airport })
+    }
+
+    first_slot = report("planner", "/cells", 0, 15)
+    expect first_slot.int_at("cells.size") == 1
+    expect first_slot.json_at("cells.0.cell") == `{"q":13239,"r":190}`
+    expect first_slot.int_at("cells.0.requests") == 6 and first_slot.int_at("cells.0.trips") == 1
+    expect report("planner", "/cells", 15, 1440).int_at("cells.size") == 0
+  })
+}
+
+test "a trip is open, then abandoned, and then served when its pickup is posted late" {
+  with_server(() => {
+    _ = ask("red", "1", "ann", 525)
+    _ = cancel("red", "1", 530)
+    wait(19m)
+    expect outcomes(report("planner", "/cells"), "cells.0") == (0, 0, 1)
+    wait(2m)
+    expect outcomes(report("planner", "/cells"), "cells.0") == (0, 1, 0)
+    _ = pick_up("blue", "1", 545)
+    _ = ask("blue", "1", "ann", 535)
+    expect outcomes(report("planner", "/cells"), "cells.0") == (1, 0, 0)
+  })
+}
+
+test "a report covers whole quarter hours, and a day at most" {
+  with_server(() => {
+    for (from, to) in [(1, 15), (0, 14), (15, 15), (30, 15), (0, 1455)] {
+      expect report("planner", "/cells", from, to).text_at("error") == "bad_period"
+    }
+
+    expect client("planner").get("/cells").status() == 400
   })
 }

@@ -1,0 +1,44 @@
+// The reports that only planners may see, since they go down to single cells.
+import format { Flat }
+import json { Json }
+import server/http { Request }
+import server/verbs { Verbs }
+import ./access { Planner }
+import ./grid { Cell, Point }
+import ./periods { Period, slot_length }
+import ./state { database, State }
+import ./tallies { Tally, Totals }
+
+pub fn add_routes(edit router: http.Router<Text>) { router.read("GET /cells", list_cells) }
+
+data CellTotals is Json { cell: Cell, center: Point, totals: Flat<Totals> }
+data CellsReport is Json { cells: List<CellTotals> }
+
+fn list_cells(_: Planner, request: Request, period: Period) -> CellsReport {
+  (slots, now) = (period.steps(slot_length), Clock.now())
+  database.read(request, state => CellsReport { cells: cell_totals(tally(state, slots, now)) })
+}
+
+// Reads a slot at a time, so that a city's whole day is never in memory at once.
+fn tally(state: State, slots: [Moment], now: Moment) -> Map<Cell, Tally> {
+  var by_cell = Map<Cell, Tally>()
+  for slot in slots {
+    tallies.add_trips(
+      edit by_cell,
+      state.trips.all().from(slot).before(slot + slot_length).values(),
+      now,
+    )
+  }
+
+  by_cell
+}
+
+fn cell_totals(by_cell: Map<Cell, Tally>) -> List<CellTotals> {
+  by_cell
+    .map((cell, counted) => CellTotals {
+      cell,
+      center: cell.center(),
+      totals: Flat { value: counted.totals() },
+    })
+    .sorted_by(row => row.cell)
+}

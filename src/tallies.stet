@@ -1,0 +1,36 @@
+// Adds up the trips in each cell.
+import json { Json }
+import ./grid { Cell }
+import ./trips { Trip }
+
+pub data Tally { requests: Int = 0, served: Int = 0, abandoned: Int = 0, open: Int = 0 }
+
+pub fn Tally.trips(self) -> Int { @served + @abandoned + @open }
+
+pub fn Tally.add_trip(edit self, trip: Trip, now: Moment) {
+  @requests += trip.requests
+  match trip.outcome(now) {
+    :served => @served += 1
+    :abandoned => @abandoned += 1
+    :open => @open += 1
+  }
+}
+
+pub fn add_trips(edit by_cell: Map<Cell, Tally>, started: [Trip], now: Moment) {
+  for trip in started {
+    by_cell.get_or_insert(trip.cell, Tally {}).add_trip(trip, now)
+  }
+}
+
+// A tally as it's sent.
+pub data Totals is Json { requests: Int, trips: Int, served: Int, abandoned: Int, open: Int }
+
+pub fn Tally.totals(self) -> Totals {
+  Totals {
+    requests: @requests,
+    trips: @trips(),
+    served: @served,
+    abandoned: @abandoned,
+    open: @open,
+  }
+}
