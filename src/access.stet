@@ -7,12 +7,18 @@ import server/http { SignedIn }
 import server/verbs { NoDatabase }
 
 // The roles aren't ranks: none of them includes another.
-type Role = planner | app
+type Role = planner | app | fleet
 
 pub type Callers { lists: List<(Role, config.Tokens)> }
 
 pub fn Callers.from_settings() -> Callers {
-  Callers { lists: [(:planner, tokens_in("PLANNER_TOKENS")), (:app, tokens_in("APP_TOKENS"))] }
+  Callers {
+    lists: [
+      (:planner, tokens_in("PLANNER_TOKENS")),
+      (:app, tokens_in("APP_TOKENS")),
+      (:fleet, tokens_in("FLEET_TOKENS")),
+    ],
+  }
 }
 
 fn tokens_in(setting: Literal) -> config.Tokens {
@@ -41,6 +47,17 @@ pub App is verbs.Caller<Text> {
   fn admit(take by: SignedIn<Text>, _given: (), edit _tx: NoDatabase) -> App {
     check_role(by, [:app])
     App { caller: by }
+  }
+}
+
+// One car or many, which post their positions under one token.
+pub check Fleet { pub caller: SignedIn<Text> }
+
+pub Fleet is verbs.Caller<Text> {
+  checks = ["fleet"]
+  fn admit(take by: SignedIn<Text>, _given: (), edit _tx: NoDatabase) -> Fleet {
+    check_role(by, [:fleet])
+    Fleet { caller: by }
   }
 }
 

@@ -36,7 +36,7 @@ fn post_pickup(app: App, request: Request, ending: Ending) -> Response {
 // trip, which other apps' requests may be part of.
 fn save(app: App, request: Request, id: Str, event: Event) -> Response {
   database.write(request, app.caller, (state, tx) => {
-    inputs.check_not_in_future(event.time(), tx.now)
+    inputs.check_time(event.time(), tx.now)
     booking = rides.record(edit state, (app.caller.id, id), event) catch rides.Refusal(refusal) {
       fail conflict_for(refusal)
     }

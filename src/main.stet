@@ -8,11 +8,13 @@ import server/saved_state
 import server/saved_state_disk
 import ./access
 import ./app_routes
+import ./car_routes
 import ./planner_routes
 import ./state { database }
 
 fn add_routes(edit router: http.Router<Text>) {
   app_routes.add_routes(edit router)
+  car_routes.add_routes(edit router)
 
   // A report may read a whole day of a city's trips.
   router.with(http.Options { cpu: 20s }, reports => { planner_routes.add_routes(edit reports) })

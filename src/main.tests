@@ -12,6 +12,7 @@ fn listed(names: [Str]) -> Text { names.map(name => "{name}:{token_of(name)}").j
 fn with_server(scene: fn()) {
   settings: List<Text> = [
     "APP_TOKENS={listed(["red", "blue"])}",
+    "FLEET_TOKENS={listed(["taxis", "vans"])}",
     "PLANNER_TOKENS={listed(["planner"])}",
   ]
 
@@ -44,6 +45,17 @@ fn cancel(app: Str, id: Str, minute: Int) -> Reply {
 
 fn pick_up(app: Str, id: Str, minute: Int) -> Reply {
   client(app).post("/pickups", json.object().put("request", id).put("at", at(minute)).finish())
+}
+
+fn drive(
+  car: Str,
+  minute: Int,
+  availability: Str,
+  place: Place = downtown,
+  fleet: Str = "taxis",
+) -> Reply {
+  body = json.object().put("car", car).put("at", at(minute)).put("availability", availability)
+  client(fleet).post("/positions", body.put("lat", place.lat).put("lon", place.lon).finish())
 }
 
 fn report(name: Str, path: Str, from: Int = 0, to: Int = 1440) -> Reply {
@@ -125,5 +137,37 @@ test "a report covers whole quarter hours, and a day at most" {
     }
 
     expect client("planner").get("/cells").status() == 400
+  })
+}
+
+// The idle minutes of each cell, from west to east.
+fn idle_minutes(from: Int, to: Int) -> List<Text> {
+  reply = report("planner", "/cells", from, to)
+  List.filled_by(reply.int_at("cells.size"), i => reply.json_at("cells.{i}.idle_car_minutes"))
+}
+
+test "a car is idle where it last was until its next report, for five minutes at most" {
+  with_server(() => {
+    _ = drive("1", 13, "idle")
+    _ = drive("1", 16, "idle", airport)
+    _ = drive("1", 60, "busy")
+    _ = drive("1", 62, "offline")
+    _ = drive("1", 64, "idle")
+    expect idle_minutes(0, 15) == ["2.0"]
+    expect idle_minutes(15, 30) == ["1.0", "5.0"]
+    expect idle_minutes(0, 1440) == ["3.0", "5.0"]
+  })
+}
+
+test "a repeated or late report adds no idle time" {
+  with_server(() => {
+    for minute in [0, 0, 4, 4] { expect drive("1", minute, "idle").status() == 204 }
+    expect drive("1", 2, "idle").text_at("error") == "out_of_order"
+    expect drive("1", 4, "busy").status() == 409
+    expect drive("1", 5, "parked").status() == 400
+    expect drive("2", -31_000_000, "idle").text_at("error") == "too_old"
+    expect drive("1", 543, "idle").text_at("error") == "in_future"
+    expect drive("1", 2, "idle", fleet: "vans").status() == 204  // This is another car.
+    expect idle_minutes(0, 1440) == ["4.0"]
   })
 }

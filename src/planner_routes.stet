@@ -23,11 +23,11 @@ fn list_cells(_: Planner, request: Request, period: Period) -> CellsReport {
 fn tally(state: State, slots: [Moment], now: Moment) -> Map<Cell, Tally> {
   var by_cell = Map<Cell, Tally>()
   for slot in slots {
-    tallies.add_trips(
-      edit by_cell,
-      state.trips.all().from(slot).before(slot + slot_length).values(),
-      now,
-    )
+    started = state.trips.all().from(slot).before(slot + slot_length).values()
+    tallies.add_trips(edit by_cell, started, now)
+    for ((_, cell), idle) in state.idle.all().under(slot).to_list() {
+      tallies.add_idle(edit by_cell, cell, idle)
+    }
   }
 
   by_cell

@@ -2,6 +2,8 @@
 import server/saved_state { Tx }
 import server/store
 import ./bookings { Booking }
+import ./cars { Report }
+import ./grid { Cell }
 import ./trips { Trip }
 
 // An app's name, and its own id for a request.
@@ -10,11 +12,20 @@ pub type BookingKey = (Text, Text)
 // When a trip started, and its rider.
 pub type TripKey = (Moment, Text)
 
+// A fleet's name, and its own id for a car.
+pub type CarKey = (Text, Text)
+
 pub type State {
   pub bookings: store.Table<BookingKey, Booking, store.OnDisk, BookingIndexes> = store.Table(),
 
   // These follow from the bookings, and only rides.stet edits them.
   pub trips: store.Table<TripKey, Trip, store.OnDisk, TripIndexes> = store.Table(),
+
+  // Each car's latest report.
+  pub cars: store.Table<CarKey, Report> = store.Table(),
+
+  // The idle time of all cars together, by the start of its slot and its cell.
+  pub idle: store.Table<(Moment, Cell), Duration, store.OnDisk> = store.Table(),
 }
 
 pub State is store.Tables
@@ -38,7 +49,8 @@ TripIndexes is store.Indexes<TripKey, Trip> {
 
 pub State is saved_state.Stored {
   fn rules(before: State, after: State, edit tx: Tx) {
-    State { bookings: _, trips: _ } = after  // A new table won't compile until it's listed here.
+    // A new table won't compile until it's listed here.
+    State { bookings: _, trips: _, cars: _, idle: _ } = after
 
     nothing_lost = after.bookings.all_changes(before.bookings, (_, old_booking, new_booking) => {
       was = old_booking else return true
@@ -59,5 +71,14 @@ pub State is saved_state.Stored {
 
     counted_pickups = after.trips.total_change(before.trips, trip => trip.pickups)
     tx.guard_rule("the trips account for every pickup", counted_pickups == new_pickups)
+
+    // Otherwise a car's minutes could be counted a second time.
+    only_forward = after.cars.all_changes(before.cars, (_, old_report, new_report) => {
+      was = old_report else return true
+      new_report is some(report) and report.at > was.at
+    })
+
+    kept_only_forward = tx.keeps_rule("a car's reports only move forward in time", only_forward)
+    proved require kept_only_forward
   }
 }

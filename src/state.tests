@@ -1,7 +1,6 @@
 // These tests break each rule in `State.rules` on purpose. The routes never do, so nothing else
 // would notice if a rule were weakened or removed.
 import ./bookings { RideRequest }
-import ./grid { Cell }
 
 fn is_allowed(before: State, make_edit: fn(edit State)) -> Bool {
   var after = copy before, tx = saved_state.fake_tx("red", Moment.epoch())
@@ -44,4 +43,14 @@ test "the trips account for every request" {
 
 test "the trips account for every pickup" {
   expect may_count(true, 1, 1) and not may_count(true, 1, 0) and not may_count(false, 1, 1)
+}
+
+test "a car's reports only move forward in time" {
+  car: CarKey = ("taxis", "1")
+  first = Report { at: Moment.epoch() + 1h, cell: Cell { q: 0, r: 0 }, availability: :idle }
+  var before = State {}
+  before.cars.put(car, first)
+  expect is_allowed(before, state => state.cars.put(car, Report { ..first, at: first.at + 1s }))
+  expect not is_allowed(before, state => state.cars.put(car, Report { ..first, at: first.at - 1s }))
+  expect not is_allowed(before, state => state.cars.remove(car))
 }

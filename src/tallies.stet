@@ -1,9 +1,15 @@
-// Adds up the trips in each cell.
+// Adds up the trips and the idle time of cars in each cell.
 import json { Json }
 import ./grid { Cell }
 import ./trips { Trip }
 
-pub data Tally { requests: Int = 0, served: Int = 0, abandoned: Int = 0, open: Int = 0 }
+pub data Tally {
+  requests: Int = 0,
+  served: Int = 0,
+  abandoned: Int = 0,
+  open: Int = 0,
+  idle: Duration = 0s,
+}
 
 pub fn Tally.trips(self) -> Int { @served + @abandoned + @open }
 
@@ -22,8 +28,21 @@ pub fn add_trips(edit by_cell: Map<Cell, Tally>, started: [Trip], now: Moment) {
   }
 }
 
+pub fn add_idle(edit by_cell: Map<Cell, Tally>, cell: Cell, idle: Duration) {
+  by_cell.get_or_insert(cell, Tally {}).idle += idle
+}
+
+pub type Minutes = Decimal(1)
+
 // A tally as it's sent.
-pub data Totals is Json { requests: Int, trips: Int, served: Int, abandoned: Int, open: Int }
+pub data Totals is Json {
+  requests: Int,
+  trips: Int,
+  served: Int,
+  abandoned: Int,
+  open: Int,
+  idle_car_minutes: Minutes,
+}
 
 pub fn Tally.totals(self) -> Totals {
   Totals {
@@ -32,5 +51,6 @@ pub fn Tally.totals(self) -> Totals {
     served: @served,
     abandoned: @abandoned,
     open: @open,
+    idle_car_minutes: Minutes.units(@idle / 6s),  // Whole tenths of a minute.
   }
 }
