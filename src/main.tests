@@ -171,3 +171,37 @@ test "a repeated or late report adds no idle time" {
     expect idle_minutes(0, 1440) == ["4.0"]
   })
 }
+
+// Has this many riders ask for a car and give up.
+fn strand(riders: Int, name: Str, minute: Int, place: Place = downtown) {
+  for i in 0..riders {
+    expect ask("red", "{name}{i}", "{name}{i}", minute, place).status() == 204
+    expect cancel("red", "{name}{i}", minute + 3).status() == 204
+  }
+}
+
+test "shortage areas are listed through the day, each with its cause" {
+  with_server(() => {
+    strand(2, "office", 1)
+    strand(1, "next door", 14, Place { ..downtown, lon: downtown.lon + 0.0078 })
+    strand(4, "flight", 31, airport)
+    for minute in [30, 35, 40] { _ = drive("1", minute, "idle", airport) }
+    strand(5, "still waiting", 530)
+
+    day = report("planner", "/shortages")
+    expect day.int_at("areas.size") == 2
+    expect day.text_at("areas.0.from") == at(0) and day.text_at("areas.0.to") == at(15)
+    expect day.text_at("areas.0.cause") == "lacking_cars"
+    expect day.int_at("areas.0.cells.size") == 2 and outcomes(day, "areas.0") == (0, 3, 0)
+    expect day.text_at("areas.1.from") == at(30)
+    expect day.text_at("areas.1.cause") == "cars_declined"
+    expect day.json_at("areas.1.idle_car_minutes") == "10.0" and day.int_at("areas.1.requests") == 4
+  })
+}
+
+test "one rider's six requests aren't a shortage" {
+  with_server(() => {
+    for i in 0..6 { _ = ask("red", "{i}", "ann", i) }
+    expect report("planner", "/shortages").int_at("areas.size") == 0
+  })
+}

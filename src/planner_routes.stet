@@ -6,10 +6,14 @@ import server/verbs { Verbs }
 import ./access { Planner }
 import ./grid { Cell, Point }
 import ./periods { Period, slot_length }
+import ./shortages { Cause }
 import ./state { database, State }
 import ./tallies { Tally, Totals }
 
-pub fn add_routes(edit router: http.Router<Text>) { router.read("GET /cells", list_cells) }
+pub fn add_routes(edit router: http.Router<Text>) {
+  router.read("GET /cells", list_cells)
+  router.read("GET /shortages", list_shortages)
+}
 
 data CellTotals is Json { cell: Cell, center: Point, totals: Flat<Totals> }
 data CellsReport is Json { cells: List<CellTotals> }
@@ -17,6 +21,33 @@ data CellsReport is Json { cells: List<CellTotals> }
 fn list_cells(_: Planner, request: Request, period: Period) -> CellsReport {
   (slots, now) = (period.steps(slot_length), Clock.now())
   database.read(request, state => CellsReport { cells: cell_totals(tally(state, slots, now)) })
+}
+
+data Shortage is Json {
+  from: Moment,
+  to: Moment,
+  cause: Cause,
+  totals: Flat<Totals>,
+  cells: List<CellTotals>,
+}
+
+data ShortagesReport is Json { areas: List<Shortage> }
+
+fn list_shortages(_: Planner, request: Request, period: Period) -> ShortagesReport {
+  (slots, now) = (period.steps(slot_length), Clock.now())
+  database.read(request, state => ShortagesReport {
+    areas: slots.flat_map(slot => shortages_in(state, slot, now)),
+  })
+}
+
+fn shortages_in(state: State, slot: Moment, now: Moment) -> List<Shortage> {
+  shortages.areas(tally(state, [slot], now)).map(area => Shortage {
+    from: slot,
+    to: slot + slot_length,
+    cause: area.cause,
+    totals: Flat(area.total().totals()),
+    cells: cell_totals(area.by_cell),
+  })
 }
 
 // Reads a slot at a time, so that a city's whole day is never in memory at once.
@@ -38,7 +69,7 @@ fn cell_totals(by_cell: Map<Cell, Tally>) -> List<CellTotals> {
     .map((cell, counted) => CellTotals {
       cell,
       center: cell.center(),
-      totals: Flat { value: counted.totals() },
+      totals: Flat(counted.totals()),
     })
     .sorted_by(row => row.cell)
 }

@@ -32,6 +32,16 @@ pub fn add_idle(edit by_cell: Map<Cell, Tally>, cell: Cell, idle: Duration) {
   by_cell.get_or_insert(cell, Tally {}).idle += idle
 }
 
+pub fn sum(parts: [Tally]) -> Tally {
+  Tally {
+    requests: parts.sum(part => part.requests),
+    served: parts.sum(part => part.served),
+    abandoned: parts.sum(part => part.abandoned),
+    open: parts.sum(part => part.open),
+    idle: parts.sum(part => part.idle.micros()) * 1us,
+  }
+}
+
 pub type Minutes = Decimal(1)
 
 // A tally as it's sent.

@@ -1,0 +1,48 @@
+// Finds the connected areas where riders gave up during one slot, and says why they did.
+import graph
+import ./grid { Cell }
+import ./tallies { Tally }
+
+// A rider or two who gave up may just have changed their minds.
+const min_abandoned_per_area = 3
+
+// It takes this much idle time to say that a car could have taken one trip.
+const idle_per_trip = 5m
+
+pub type Cause = lacking_cars | cars_declined
+
+pub data Area { cause: Cause, by_cell: Map<Cell, Tally> }
+
+// At least one trip in five was abandoned. An open trip isn't unmet, since it may yet be served.
+fn is_short(tally: Tally) -> Bool { tally.abandoned > 0 and tally.abandoned * 5 >= tally.trips() }
+
+// Cars declined if there were idle ones for at least half of the abandoned trips. A cell's cars
+// count only toward its own trips, or one taxi rank would speak for half of the city.
+fn cause_of(cells: [Tally]) -> Cause {
+  require not cells.is_empty() and every cell in cells { cell.abandoned > 0 }
+
+  claim if every cell in cells { cell.idle < 5m } { result is :lacking_cars }
+  claim if every cell in cells { cell.idle / 5m >= cell.abandoned } { result is :cars_declined }
+
+  had_car = cells.sum(cell => min(cell.abandoned, cell.idle / idle_per_trip))
+  if had_car * 2 >= cells.sum(cell => cell.abandoned) { :cars_declined } else { :lacking_cars }
+}
+
+// Returns the areas with the most abandoned trips first.
+pub fn areas(by_cell: Map<Cell, Tally>) -> List<Area> {
+  short = Set.of(by_cell.keys().filter(cell => is_short(by_cell[cell])))
+  var found = List<Area>(), seen = Set<Cell>()
+  for start in short.keys().sorted() {
+    if seen.has(start) { continue }
+    connected = graph.reachable([start], cell => cell.neighbors().filter(next => short.has(next)))
+    seen.add_all(connected)
+
+    inside = Map.of(connected.keys(), cell => (cell, by_cell[cell]))
+    area = Area { cause: cause_of(inside.values()), by_cell: inside }
+    if area.total().abandoned >= min_abandoned_per_area { found.push(area) }
+  }
+
+  found.sorted_by(area => -area.total().abandoned)
+}
+
+pub fn Area.total(self) -> Tally { tallies.sum(@by_cell.values()) }
