@@ -7,13 +7,15 @@ import server/http { SignedIn }
 import server/verbs { NoDatabase }
 
 // The roles aren't ranks: none of them includes another.
-type Role = planner | app | fleet
+type Role = analyst | planner | app | fleet
 
 pub type Callers { lists: List<(Role, config.Tokens)> }
 
+// Analysts come first, so a token that's listed twice by mistake never gives one of them more.
 pub fn Callers.from_settings() -> Callers {
   Callers {
     lists: [
+      (:analyst, tokens_in("ANALYST_TOKENS")),
       (:planner, tokens_in("PLANNER_TOKENS")),
       (:app, tokens_in("APP_TOKENS")),
       (:fleet, tokens_in("FLEET_TOKENS")),
@@ -69,5 +71,16 @@ pub Planner is verbs.Caller<Text> {
   fn admit(take by: SignedIn<Text>, _given: (), edit _tx: NoDatabase) -> Planner {
     check_role(by, [:planner])
     Planner {}
+  }
+}
+
+// Someone who may see coarse totals. A planner may too, to check what's being published.
+pub check Analyst {}
+
+pub Analyst is verbs.Caller<Text> {
+  checks = ["analyst or planner"]
+  fn admit(take by: SignedIn<Text>, _given: (), edit _tx: NoDatabase) -> Analyst {
+    check_role(by, [:analyst, :planner])
+    Analyst {}
   }
 }

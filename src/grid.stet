@@ -52,3 +52,44 @@ pub fn Cell.neighbors(self) -> List<Cell> {
     r: @r + dr,
   })
 }
+
+// How many steps from one cell to its neighbor it takes to reach the other.
+pub fn Cell.steps_to(self, other: Cell) -> Int {
+  (dq, dr) = (other.q - @q, other.r - @r)
+  (dq.abs() + dr.abs() + (dq + dr).abs()) / 2
+}
+
+// The 19 cells within two steps of `middle`. Districts tile the grid, and are about 4 km across.
+pub data District { middle: Cell }
+pub District is Ordered
+
+// Any 19 cells in the shape of a district have a different `(q + 12r) mod 19`, which is 0 for a
+// middle. This gives a cell's offset from its middle for each of those remainders.
+const offsets_in_district: [(Int, Int); 19] = [
+  (0, 0),
+  (1, 0),
+  (2, 0),
+  (-2, 2),
+  (-1, 2),
+  (0, 2),
+  (-1, -1),
+  (0, -1),
+  (1, -1),
+  (2, -1),
+  (-2, 1),
+  (-1, 1),
+  (0, 1),
+  (1, 1),
+  (0, -2),
+  (1, -2),
+  (2, -2),
+  (-2, 0),
+  (-1, 0),
+]
+
+pub fn Cell.district(self) -> District {
+  claim @steps_to(result.middle) <= 2
+
+  (dq, dr) = offsets_in_district[(@q + 12 * @r).floor_mod(19)]
+  District { middle: Cell { q: @q - dq, r: @r - dr } }
+}

@@ -32,3 +32,10 @@ test "a cell has six neighbors, each 866 meters away" {
   expect cell.neighbors()
     .all(other => meters_between(cell.center(), other.center()).round() == 866.0)
 }
+
+test "all 19 cells around a district's middle are in that district" (q: i16, r: i16) {
+  district = Cell { q, r }.district()
+  around = Set.of(district.middle.neighbors().flat_map(cell => cell.neighbors()))
+  expect around.size == 19 and around.has(Cell { q, r })
+  expect around.all(cell => cell.district() == district)
+}

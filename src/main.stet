@@ -7,6 +7,7 @@ import server/http
 import server/saved_state
 import server/saved_state_disk
 import ./access
+import ./analyst_routes
 import ./app_routes
 import ./car_routes
 import ./planner_routes
@@ -17,7 +18,10 @@ fn add_routes(edit router: http.Router<Text>) {
   car_routes.add_routes(edit router)
 
   // A report may read a whole day of a city's trips.
-  router.with(http.Options { cpu: 20s }, reports => { planner_routes.add_routes(edit reports) })
+  router.with(http.Options { cpu: 20s }, reports => {
+    planner_routes.add_routes(edit reports)
+    analyst_routes.add_routes(edit reports)
+  })
 
   router.health("/healthz", () => true)
 }

@@ -13,6 +13,7 @@ fn with_server(scene: fn()) {
   settings: List<Text> = [
     "APP_TOKENS={listed(["red", "blue"])}",
     "FLEET_TOKENS={listed(["taxis", "vans"])}",
+    "ANALYST_TOKENS={listed(["analyst"])}",
     "PLANNER_TOKENS={listed(["planner"])}",
   ]
 
@@ -203,5 +204,57 @@ test "one rider's six requests aren't a shortage" {
   with_server(() => {
     for i in 0..6 { _ = ask("red", "{i}", "ann", i) }
     expect report("planner", "/shortages").int_at("areas.size") == 0
+  })
+}
+
+test "a district is withheld from analysts until it has ten different riders in the hour" {
+  with_server(() => {
+    for minute in [0, 5] { _ = drive("1", minute, "idle") }
+    nothing = report("analyst", "/totals").body
+    strand(9, "rider", 1)
+    strand(9, "next hour", 60)
+    strand(9, "far away", 1, airport)
+    _ = ask("red", "second trip", "rider0", 50)
+    expect report("planner", "/cells", 0, 60).int_at("cells.0.trips") == 10
+    expect report("analyst", "/totals").body == nothing
+
+    _ = ask("blue", "1", "tenth", 59, Place { ..downtown, lon: downtown.lon + 0.0078 })
+    _ = pick_up("blue", "1", 65)
+    totals = report("analyst", "/totals")
+    expect totals.int_at("districts.size") == 1
+    expect totals.text_at("districts.0.from") == at(0)
+      and totals.text_at("districts.0.to") == at(60)
+    expect outcomes(totals, "districts.0") == (1, 10, 0)
+    expect totals.json_at("districts.0.idle_car_minutes") == "5.0"
+    expect not totals.contains("rider") and not totals.contains("cell")
+  })
+}
+
+test "analysts get whole hours, two hours after they end" {
+  with_server(() => {
+    strand(10, "rider", 420)
+    expect report("analyst", "/totals", 420, 435).text_at("error") == "bad_period"
+    wait(59m)
+    expect report("analyst", "/totals").text_at("published_until") == at(420)
+    expect report("analyst", "/totals").int_at("districts.size") == 0
+    wait(1m)
+    expect report("analyst", "/totals").int_at("districts.size") == 1
+  })
+}
+
+test "each route is open only to its own kind of caller" {
+  with_server(() => {
+    for name in ["red", "taxis", "planner", "analyst", "nobody"] {
+      refusal = if name == "nobody" { 401 } else { 403 }
+      for path in ["/requests", "/cancellations", "/pickups", "/positions"] {
+        may_post = name == if path == "/positions" { "taxis" } else { "red" }
+        expect client(name).post(path, "\{}").status() == if may_post { 400 } else { refusal }
+      }
+
+      for path in ["/cells", "/shortages", "/totals"] {
+        may_read = name == "planner" or (name == "analyst" and path == "/totals")
+        expect report(name, path).status() == if may_read { 200 } else { refusal }
+      }
+    }
   })
 }
