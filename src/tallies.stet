@@ -1,7 +1,7 @@
 // Adds up the trips and the idle time of cars in each cell.
 import json { Json }
 import ./grid { Cell }
-import ./trips { Trip }
+import ./trips { Outcome, Trip }
 
 pub data Tally {
   requests: Int = 0,
@@ -22,7 +22,19 @@ pub fn Tally.add_trip(edit self, trip: Trip, now: Moment) {
   }
 }
 
+spec fn count_in(cell: Cell, outcome: Outcome, started: [Trip], now: Moment) -> Int {
+  started.count(trip => trip.cell == cell and trip.outcome(now) == outcome)
+}
+
 pub fn add_trips(edit by_cell: Map<Cell, Tally>, started: [Trip], now: Moment) {
+  // Each trip adds one to just one of three counts, in its own cell.
+  claim every cell: Cell {
+    (was, tally) = ((old by_cell).get(cell) else Tally {}, by_cell.get(cell) else Tally {})
+    tally.served == was.served + count_in(cell, :served, started, now)
+      and tally.abandoned == was.abandoned + count_in(cell, :abandoned, started, now)
+      and tally.open == was.open + count_in(cell, :open, started, now)
+  }
+
   for trip in started {
     by_cell.get_or_insert(trip.cell, Tally {}).add_trip(trip, now)
   }

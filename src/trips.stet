@@ -67,12 +67,103 @@ fn Trip.with_retry(self, retry: Attempt) -> Trip {
   }
 }
 
+spec fn Trip.covers(self, attempt: Attempt) -> Bool { @started_at <= attempt.at <= @closes_at }
+
 // Takes one rider's attempts, earliest first, and returns their trips in the same order.
 pub fn fold(attempts: [Attempt]) -> List<Trip> {
   require every i in 1..attempts.size { attempts[i - 1].at <= attempts[i].at }
 
+  // Each request is in a trip, and in only one, since trips don't overlap.
+  claim every attempt in attempts {
+    any trip in result { trip.covers(attempt) }
+  }
+
+  claim every i in 0..result.size {
+    every j in 0..i { result[j].closes_at < result[i].started_at }
+  }
+
+  claim result.sum(trip => trip.requests) == attempts.size
+
+  // A trip has the place and time of its first request.
+  claim every trip in result {
+    any attempt in attempts { attempt.at == trip.started_at and attempt.cell == trip.cell }
+  }
+
+  // It's served just if one of its requests was picked up.
+  claim every trip in result {
+    (trip.pickups > 0)
+      == any attempt in attempts { trip.covers(attempt) and attempt.picked_up_at is not none }
+  }
+
+  // The harm: no car came for the rider during a trip that isn't served, or from a request that
+  // they had made by its end.
+  claim every trip in result {
+    every attempt in attempts {
+      if trip.pickups == 0 and attempt.picked_up_at is some(pickup) {
+        pickup < trip.started_at or attempt.at > trip.closes_at
+      }
+    }
+  }
+
+  // Nor does such a trip close within half an hour of one of its requests, or of their
+  // cancellations.
+  claim every trip in result {
+    every attempt in attempts {
+      if trip.pickups == 0 and trip.covers(attempt) {
+        trip.closes_at >= max(attempt.at, attempt.canceled_at else attempt.at) + 30m
+      }
+    }
+  }
+
   var trips = List<Trip>()
-  for attempt in attempts {
+  for done, attempt in attempts {
+    invariant trips.is_empty() == (done == 0)
+    invariant every trip in trips { trip.pickups >= 0 and trip.started_at <= trip.closes_at }
+    invariant done == 0 or trips[trips.size - 1].covers(attempts[done - 1])
+    invariant every k in 0..done { attempts[k].at <= attempts[done - 1].at }
+    invariant every i in 0..trips.size {
+      every j in 0..i { trips[j].closes_at < trips[i].started_at }
+    }
+
+    invariant trips.sum(trip => trip.requests) == done
+    invariant every k in 0..done {
+      any trip in trips { trip.covers(attempts[k]) }
+    }
+
+    invariant every trip in trips {
+      any k in 0..done {
+        attempts[k].at == trip.started_at and attempts[k].cell == trip.cell
+      }
+    }
+
+    invariant every trip in trips {
+      if trip.pickups > 0 {
+        any k in 0..done {
+          trip.covers(attempts[k]) and attempts[k].picked_up_at is not none
+        }
+      }
+    }
+
+    invariant every trip in trips {
+      every k in 0..done {
+        if attempts[k].picked_up_at is some(pickup) and attempts[k].at <= trip.closes_at {
+          if trip.covers(attempts[k]) {
+            trip.pickups > 0 and pickup <= trip.closes_at
+          } else {
+            pickup < trip.started_at
+          }
+        }
+      }
+    }
+
+    invariant every trip in trips {
+      every k in 0..done {
+        if trip.pickups == 0 and trip.covers(attempts[k]) {
+          trip.closes_at >= max(attempts[k].at, attempts[k].canceled_at else attempts[k].at) + 30m
+        }
+      }
+    }
+
     if trips.last() is some(current) and attempt.at <= current.closes_at {
       trips[trips.size - 1] = current.with_retry(attempt)
     } else {
