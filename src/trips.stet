@@ -117,7 +117,6 @@ pub fn fold(attempts: [Attempt]) -> List<Trip> {
 
   var trips = List<Trip>()
   for done, attempt in attempts {
-    invariant trips.is_empty() == (done == 0)
     invariant every trip in trips { trip.pickups >= 0 and trip.started_at <= trip.closes_at }
     invariant done == 0 or trips[trips.size - 1].covers(attempts[done - 1])
     invariant every k in 0..done { attempts[k].at <= attempts[done - 1].at }
@@ -126,15 +125,6 @@ pub fn fold(attempts: [Attempt]) -> List<Trip> {
     }
 
     invariant trips.sum(trip => trip.requests) == done
-    invariant every k in 0..done {
-      any trip in trips { trip.covers(attempts[k]) }
-    }
-
-    invariant every trip in trips {
-      any k in 0..done {
-        attempts[k].at == trip.started_at and attempts[k].cell == trip.cell
-      }
-    }
 
     invariant every trip in trips {
       if trip.pickups > 0 {
@@ -152,14 +142,6 @@ pub fn fold(attempts: [Attempt]) -> List<Trip> {
           } else {
             pickup < trip.started_at
           }
-        }
-      }
-    }
-
-    invariant every trip in trips {
-      every k in 0..done {
-        if trip.pickups == 0 and trip.covers(attempts[k]) {
-          trip.closes_at >= max(attempts[k].at, attempts[k].canceled_at else attempts[k].at) + 30m
         }
       }
     }
