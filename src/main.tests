@@ -1,6 +1,10 @@
 // These tests run the real server on a simulated network, disk and clock.
 import json
+import sim
+import tasks
 import time
+import server/access_test { Customer }
+import server/request_search
 import server/scenarios { Reply, TestClient, anonymous, as_user, kill, start, wait }
 
 with scenarios
@@ -254,6 +258,142 @@ test "each route is open only to its own kind of caller" {
       for path in ["/cells", "/shortages", "/totals"] {
         may_read = name == "planner" or (name == "analyst" and path == "/totals")
         expect report(name, path).status() == if may_read { 200 } else { refusal }
+      }
+    }
+  })
+}
+
+test "apps and cars that post at the same moment are each counted once" {
+  with_server(() => {
+    _ = drive("1", 0, "idle")
+    replies = simulate(only: [], () => tasks.map_index(6, i => match i {
+      0 => ask("red", "1", "ann", 0)
+      1 | 2 => ask("blue", "1", "ann", 20, airport)
+      3 => pick_up("blue", "1", 25)
+      else => drive("1", 3, "busy")
+    }))
+
+    expect replies.all(reply => reply.status() is 202 | 204)
+    cells = report("planner", "/cells")
+    expect cells.int_at("cells.size") == 1 and cells.int_at("cells.0.requests") == 2
+    expect outcomes(cells, "cells.0") == (1, 0, 0) and idle_minutes(0, 1440) == ["3.0"]
+  })
+}
+
+// This runs many times, with a crash, a power loss, a full disk or a failed sync at each write.
+test "whatever fails, what was acknowledged is kept, and a retry isn't counted twice" {
+  set_time_limit(120s)
+  with_server(() => {
+    _ = ask("red", "1", "ann", 20)
+    _ = drive("1", 0, "idle")
+    (earlier, pickup, position) = simulate(() => {
+      (ask("blue", "1", "ann", 0), pick_up("red", "1", 25), drive("1", 3, "busy"))
+    })
+
+    saved = report("planner", "/cells")
+    expect saved.int_at("cells.0.trips") == 1
+    if earlier.end is :status(204) { expect saved.int_at("cells.0.requests") == 2 }
+    if pickup.end is :status(204) { expect saved.int_at("cells.0.served") == 1 }
+    if position.end is :status(204) { expect idle_minutes(0, 1440) == ["3.0"] }
+
+    retries = [ask("blue", "1", "ann", 0), pick_up("red", "1", 25), drive("1", 3, "busy")]
+    expect retries.all(reply => reply.status() == 204)
+    first_slot = report("planner", "/cells", 0, 15)
+    expect first_slot.int_at("cells.0.requests") == 2
+      and outcomes(first_slot, "cells.0") == (1, 0, 0)
+    expect idle_minutes(0, 1440) == ["3.0"]
+    expect report("planner", "/cells", 15, 1440).int_at("cells.size") == 0
+  })
+}
+
+fn set_up_customer(name: Str) -> Customer {
+  _ = ask("red", name, name, 0)
+  _ = ask("blue", name, name, 5)
+  _ = cancel("red", name, 4)
+  _ = pick_up("blue", name, 9)
+  for minute in [0, 2] { _ = drive(name, minute, "idle") }
+  for path in ["/cells", "/shortages", "/totals"] { _ = report("planner", path) }
+  Customer { people: ["red", "blue", "taxis", "planner", "analyst"].map(client) }
+}
+
+test "no sequence of requests breaks a rule or gets a 500" (seed: request_search.Seed) {
+  request_search.run(with_server, seed, set_up_customer)
+}
+
+// The rest of this file compares the server with a plain model, which works in whole minutes and
+// calls none of the server's code. Few values are drawn, so that ties and exact deadlines happen.
+type Few = Int where 0 <= it <= 12
+
+data Ride {
+  is_ann: Bool,
+  is_downtown: Bool,
+  start: Few,
+  canceled_after: Few?,
+  picked_up_after: Few?,
+}
+
+type Rides = List<Ride> where it.size <= 10
+
+fn Ride.asked(self) -> Int { 420 + @start * 8 }
+fn Ride.canceled(self) -> Int? { @canceled_after.map(n => @asked() + n * 2) }
+fn Ride.picked_up(self) -> Int? { @picked_up_after.map(n => @asked() + n * 2) }
+
+fn model_deadline(trip: [Ride]) -> Int {
+  if trip.filter_map(ride => ride.picked_up()).max() is some(pickup) { return pickup + 2 }
+  30
+    + (trip.map(ride => ride.canceled() else (ride.asked() + 30)).max() else panic("it has a ride"))
+}
+
+fn model_trips(rides: [Ride]) -> List<List<Ride>> {
+  var found = List<List<Ride>>()
+  for ride in rides.sorted_by(it => it.asked()) {
+    match found.find_where(
+      trip => trip[0].is_ann == ride.is_ann and ride.asked() <= model_deadline(trip)
+    ) {
+      some(i) => found[i].push(ride)
+      none => found.push([ride])
+    }
+  }
+
+  found
+}
+
+// A scene's clock is just past minute 540.
+fn model_outcomes(trips: [List<Ride>]) -> (Int, Int, Int) {
+  unserved = trips.filter(trip => trip.all(ride => ride.picked_up() is none))
+  open = unserved.count(trip => model_deadline(trip) > 540)
+  (trips.size - unserved.size, unserved.size - open, open)
+}
+
+test "in any order and with repeats, the server's counts agree with the model's" (rides: Rides) {
+  set_time_limit(120s)
+  with_server(() => {
+    var unsent = List.filled_by(rides.size * 3, i => i)
+    while not unsent.is_empty() {
+      next = Sim.below(unsent.size)
+      (id, kind) = (unsent[next] / 3, unsent[next] % 3)
+      if Sim.below(5) < 4 { _ = unsent.swap_remove(next) }
+      ride = rides[id]
+      place = if ride.is_downtown { downtown } else { airport }
+      _ = match kind {
+        0 => ask("red", "{id}", if ride.is_ann { "ann" } else { "bo" }, ride.asked(), place)
+        1 => cancel("red", "{id}", ride.canceled() else continue)
+        else => pick_up("red", "{id}", ride.picked_up() else continue)
+      }
+    }
+
+    trips = model_trips(rides)
+    for slot in 420..540 by 15 {
+      in_slot = trips.filter(trip => slot <= trip[0].asked() < slot + 15)
+      expected = [true, false]
+        .map(is_downtown => in_slot.filter(trip => trip[0].is_downtown == is_downtown))
+        .filter(in_cell => not in_cell.is_empty())
+      reply = report("planner", "/cells", slot, slot + 15)
+      expect reply.int_at("cells.size") == expected.size
+      for i, in_cell in expected {
+        expect (reply.int_at("cells.{i}.cell.q") == 13239) == in_cell[0][0].is_downtown
+        expect outcomes(reply, "cells.{i}") == model_outcomes(in_cell)
+        expect reply.int_at("cells.{i}.requests") == in_cell.sum(trip => trip.size)
       }
     }
   })
