@@ -1,0 +1,152 @@
+#!/usr/bin/env python3
+# Posts a day with a rainy hour to the built server, kills it, and checks the reports that it gives
+# after a restart. It takes the program's path in PROGRAM and a free port in PORT. An argument sets
+# the number of riders.
+import collections
+import datetime
+import http.client
+import json
+import multiprocessing
+import os
+import random
+import socket
+import subprocess
+import sys
+import time
+
+PORT = int(os.environ["PORT"])
+RIDERS = int(sys.argv[1]) if len(sys.argv) > 1 else 3000
+CARS = RIDERS // 100
+WORKERS = 32
+MIDNIGHT = datetime.datetime(2025, 12, 1, tzinfo=datetime.timezone.utc)
+DAY = "from=2025-12-01T00:00:00Z&to=2025-12-02T00:00:00Z"
+RAIN = 8 * 3600
+
+
+def token(role):
+    return f"{role}-token-for-this-test"
+
+
+def start():
+    roles = ["app", "fleet", "planner", "analyst"]
+    tokens = {f"{role.upper()}_TOKENS": f"{role}:{token(role)}" for role in roles}
+    with open("server.log", "a") as log:
+        server = subprocess.Popen([os.environ["PROGRAM"]], env={**os.environ, **tokens}, stderr=log)
+    while server.poll() is None:
+        try:
+            socket.create_connection(("127.0.0.1", PORT)).close()
+            return server
+        except ConnectionRefusedError:
+            time.sleep(0.05)
+    raise AssertionError("the server didn't start")
+
+
+def connect():
+    return http.client.HTTPConnection("127.0.0.1", PORT, timeout=60)
+
+
+def post(connection, role, path, second, expected=204, **fields):
+    fields["at"] = (MIDNIGHT + datetime.timedelta(seconds=second)).isoformat()
+    headers = {"Content-Type": "application/json", "Authorization": f"Bearer {token(role)}"}
+    connection.request("POST", path, json.dumps(fields).encode(), headers)
+    response = connection.getresponse()
+    text = response.read()
+    assert response.status == expected, (path, response.status, text)
+
+
+def get(role, path):
+    began = time.monotonic()
+    connection = connect()
+    connection.request("GET", f"{path}?{DAY}", headers={"Authorization": f"Bearer {token(role)}"})
+    response = connection.getresponse()
+    text = response.read()
+    assert response.status == 200, (path, response.status, text)
+    print(f"{path}: {len(text):,} bytes in {time.monotonic() - began:.1f} s")
+    return json.loads(text)
+
+
+def somewhere(rng):
+    return {"lat": rng.uniform(1.27, 1.45), "lon": rng.uniform(103.65, 103.99)}
+
+
+def ride(connection, number, sent):
+    """One rider in ten is caught downtown in the rain, and asks six times."""
+    rng = random.Random(number)
+    in_rain = number % 10 == 0
+    tries = 6 if in_rain else 1
+    is_served = rng.random() < (0.3 if in_rain else 0.95)
+    first = RAIN + rng.randrange(3600) if in_rain else rng.randrange(86400)
+    downtown = {"lat": rng.gauss(1.29, 0.005), "lon": rng.gauss(103.85, 0.005)}
+    place = downtown if in_rain else somewhere(rng)
+    for attempt in rng.sample(range(tries), tries):
+        request, second = f"{number}-{attempt}", first + attempt * 240
+        post(connection, "app", "/requests", second, request=request, rider=f"r{number}", **place)
+        ending = "/pickups" if is_served and attempt == tries - 1 else "/cancellations"
+        post(connection, "app", ending, second + 200, request=request)
+    sent.update(requests=tries, trips=1, served=int(is_served), abandoned=int(not is_served))
+
+
+def drive(connection, number, sent):
+    """A car is idle for every other five minutes of two hours."""
+    rng = random.Random(-number)
+    first = rng.randrange(20 * 3600)
+    for step in range(24):
+        availability = "busy" if step % 2 else "idle"
+        fields = {"car": f"c{number}", "availability": availability, **somewhere(rng)}
+        post(connection, "fleet", "/positions", first + step * 300, **fields)
+    sent.update(idle_car_minutes=60)
+
+
+def send_share(worker):
+    connection, sent = connect(), collections.Counter()
+    for number in range(worker, RIDERS, WORKERS):
+        ride(connection, number, sent)
+    for number in range(worker, CARS, WORKERS):
+        drive(connection, number, sent)
+    return sent
+
+
+def send_longest_trip():
+    """The most requests that a trip may have, with the longest names, and the latest first."""
+    connection = connect()
+    fields = {"rider": "r" * 128, "lat": 90, "lon": -180}
+    for second in reversed(range(1000)):
+        post(connection, "app", "/requests", second, request=f"{second:0128}", **fields)
+    post(connection, "app", "/requests", 1000, expected=409, request="one too many", **fields)
+    post(connection, "app", "/pickups", 1000, request=f"{500:0128}")
+    return collections.Counter(requests=1000, trips=1, served=1)
+
+
+def check_reports(sent):
+    cells = get("planner", "/cells")["cells"]
+    for name in ["requests", "trips", "served", "abandoned", "open", "idle_car_minutes"]:
+        assert round(sum(cell[name] for cell in cells)) == sent[name], name
+
+    worst = max(get("planner", "/shortages")["areas"], key=lambda area: area["abandoned"])
+    assert worst["from"].startswith("2025-12-01T08:") and worst["cause"] == "lacking_cars", worst
+    assert len(worst["cells"]) > 1 and worst["requests"] > 5 * worst["trips"], worst
+
+    districts = get("analyst", "/totals")["districts"]
+    assert districts and all(district["trips"] >= 10 for district in districts)
+
+
+def main():
+    server = start()
+    try:
+        began = time.monotonic()
+        with multiprocessing.Pool(WORKERS) as pool:
+            sent = sum(pool.map(send_share, range(WORKERS)), collections.Counter())
+        print(f"posted {dict(sent)} in {time.monotonic() - began:.1f} s")
+        sent += send_longest_trip()
+
+        server.kill()
+        server.wait()
+        server = start()
+        check_reports(sent)
+    finally:
+        server.terminate()
+        server.wait()
+
+
+if __name__ == "__main__":
+    main()
