@@ -6,7 +6,9 @@ SPEC.md is a brief, so these were decided without the owner.
 - **How long is "eventually"?** A trip stays open until 30 minutes after the last of its requests has ended. A request that gets no cancellation or pickup ends after 30 minutes. A rider who asks again later than that wants a new trip, and the first one stays abandoned. Nobody can know of a pickup before it's posted, so one that's posted later corrects the counts from then on.
 - **How is a rider known across apps?** By the `rider` that the apps send. Apps that agree on a pseudonym get their retries joined, and apps that don't have to keep their ids apart, as by a prefix.
 - **How do we know that cars declined?** Nobody posts a refusal, so it's inferred from cars that stood idle where and when riders gave up.
-- **How few riders are too few, and how coarse is coarse?** Fewer than 10 different riders, in a district of 19 cells, in one hour.
+- **How few riders are too few, and how coarse is coarse?** Fewer than 10 different riders, in a district of 19 cells, in one hour. A threshold doesn't hide everything: an event that's posted after its hour was published still changes the totals, so an analyst who compares two replies can see one nameless trip in that district.
+- **How long is data kept, and can a mistake be corrected?** It's kept for good, and nothing that's posted can be withdrawn. Apps' times are trusted, so a cancellation or a pickup that's dated hours after its request joins all of the rider's requests in between.
+- **Is a car on two platforms one car?** Not here: each fleet has its own car ids, so its idle time counts for both.
 
 ## Rules that must always hold
 1. However often a rider retries, their trip is counted exactly once, as served, abandoned or still open.
@@ -16,3 +18,18 @@ SPEC.md is a brief, so these were decided without the owner.
 5. No idle minute of a car is counted twice, and no busy minute is counted as idle.
 6. An area with no idle cars is never said to have cars that declined.
 7. An analyst sees only coarse totals, and nothing of a place with too few riders.
+
+## Other rules
+- A rider's exact position isn't stored, only its cell. No report shows a rider's or a car's id.
+- An id has 1 to 128 bytes. A request's id that's sent again with another rider, time or cell gets 409 `id_reused`.
+- A time more than 2 minutes ahead of the server's clock gets 400 `in_future`, and one before 1970 gets `too_old`. So post an advance booking when its search for a car begins.
+- A street hail counts only if it's posted as a request and a pickup. A pickup whose request never arrives counts for nothing.
+- A pickup overrules a cancellation. Of two cancellations or two pickups of one request, the later counts. One that's dated before its request counts as coming at once.
+- Two pickups in one trip, as when a family books two cars, are one served trip.
+- Of a rider's requests at the same instant, the first is the one whose app's name, and then id, sorts first.
+- A trip takes at most 1,000 requests, and another gets 409 `trip_too_long`. Cancellations and pickups aren't limited.
+- A car's report that's no later than its latest gets 409 `out_of_order`, unless it repeats that one.
+- A retry counts in `requests` at its trip's place and time, and not its own.
+- Idle minutes are rounded down to a tenth. Cells with no trips and no idle time aren't listed.
+- Open trips aren't unmet, so a shortage shows 30 to 60 minutes after its riders' last tries.
+- Any place on Earth is accepted, but away from the equator cells are narrower from east to west, and they don't join across longitude 180.

@@ -1,4 +1,8 @@
 // Starts the server. NOTES.md lists the rules that must always hold.
+// - Each kind of caller has a module of routes, and access.stet says who is which kind.
+// - state.stet has the stored tables and their rules, and rides.stet keeps the trips up to date.
+// - The rest is plain calculation: bookings, trips and cars make sense of what's posted, and
+//   tallies, shortages and disclosure make the reports, over grid's cells and periods' slots.
 import cores
 import settings
 import system
@@ -18,7 +22,7 @@ fn add_routes(edit router: http.Router<Text>) {
   car_routes.add_routes(edit router)
 
   // A report may read a whole day of a city's trips.
-  router.with(http.Options { cpu: 20s }, reports => {
+  router.with(http.Options { cpu: 5s }, reports => {
     planner_routes.add_routes(edit reports)
     analyst_routes.add_routes(edit reports)
   })

@@ -84,7 +84,7 @@ pub fn fold(attempts: [Attempt]) -> List<Trip> {
 
   claim result.sum(trip => trip.requests) == attempts.size
 
-  // A trip has the place and time of its first request.
+  // A trip has the place and time of its first request, since it covers none that's earlier.
   claim every trip in result {
     any attempt in attempts { attempt.at == trip.started_at and attempt.cell == trip.cell }
   }
