@@ -6,6 +6,7 @@ import time
 import server/access_test { Customer }
 import server/request_search
 import server/scenarios { Reply, TestClient, anonymous, as_user, kill, start, wait }
+import ./model { Day, Ride, Sighting, Spot }
 
 with scenarios
 
@@ -29,9 +30,7 @@ fn client(name: Str) -> TestClient {
 }
 
 // A scene starts just after 09:00 UTC, which is minute 540 of its day.
-fn at(minute: Int) -> Text {
-  time.format((time.parse("2027-03-01T00:00:00Z") else panic("that's a time")) + minute * 1m)
-}
+fn at(minute: Int) -> Text { time.format(model.moment(minute)) }
 
 data Place { lat: F64, lon: F64 }
 
@@ -320,81 +319,144 @@ test "no sequence of requests breaks a rule or gets a 500" (seed: request_search
   request_search.run(with_server, seed, set_up_customer)
 }
 
-// The rest of this file compares the server with a plain model, which works in whole minutes and
-// calls none of the server's code. Few values are drawn, so that ties and exact deadlines happen.
+// The rest of this file makes up whole days. Few values are drawn, so that ties and exact deadlines
+// happen.
 type Few = Int where 0 <= it <= 12
 
-data Ride {
-  is_ann: Bool,
-  is_downtown: Bool,
-  start: Few,
+// The early times reach from two published hours into one that isn't, and the late ones to the time
+// when trips are still open.
+data When { is_early: Bool, step: Few }
+
+fn When.minute(self) -> Int {
+  (if @is_early { 328 } else { 420 }) + @step * 8
+}
+
+// The sizes lie around the 3 trips that make a shortage, and the 10 riders that a district needs.
+table Crowd | riders: Int {
+  one       | 1
+  two       | 2
+  three     | 3
+  nine      | 9
+  ten       | 10
+}
+
+// Riders who all do the same thing. Groups share their riders, so many of them retry.
+data Group {
+  crowd: Crowd,
+  skips_first_rider: Bool,
+  is_red: Bool,
+  spot: Spot,
+  when: When,
   canceled_after: Few?,
   picked_up_after: Few?,
 }
 
-type Rides = List<Ride> where it.size <= 10
+type Groups = List<Group> where it.size <= 10
 
-fn Ride.asked(self) -> Int { 420 + @start * 8 }
-fn Ride.canceled(self) -> Int? { @canceled_after.map(n => @asked() + n * 2) }
-fn Ride.picked_up(self) -> Int? { @picked_up_after.map(n => @asked() + n * 2) }
-
-fn model_deadline(trip: [Ride]) -> Int {
-  if trip.filter_map(ride => ride.picked_up()).max() is some(pickup) { return pickup + 2 }
-  30
-    + (trip.map(ride => ride.canceled() else (ride.asked() + 30)).max() else panic("it has a ride"))
-}
-
-fn model_trips(rides: [Ride]) -> List<List<Ride>> {
-  var found = List<List<Ride>>()
-  for ride in rides.sorted_by(it => it.asked()) {
-    match found.find_where(
-      trip => trip[0].is_ann == ride.is_ann and ride.asked() <= model_deadline(trip)
-    ) {
-      some(i) => found[i].push(ride)
-      none => found.push([ride])
+fn rides_of(groups: [Group]) -> List<Ride> {
+  var rides = List<Ride>()
+  for group in groups {
+    asked = group.when.minute()
+    for n in 0..group.crowd.riders {
+      rides.push(Ride {
+        app: if group.is_red { "red" } else { "blue" },
+        id: "{rides.size}",
+        rider: "rider{if group.skips_first_rider { n + 1 } else { n }}",
+        spot: group.spot,
+        asked,
+        canceled: group.canceled_after.map(steps => asked + steps * 2),
+        picked_up: group.picked_up_after.map(steps => asked + steps * 2),
+      })
     }
   }
 
-  found
+  rides
 }
 
-// A scene's clock is just past minute 540.
-fn model_outcomes(trips: [List<Ride>]) -> (Int, Int, Int) {
-  unserved = trips.filter(trip => trip.all(ride => ride.picked_up() is none))
-  open = unserved.count(trip => model_deadline(trip) > 540)
-  (trips.size - unserved.size, unserved.size - open, open)
+// One car's reports, each some minutes after the one before. Two shifts of a car may be out of
+// order.
+type Gap = Int where 0 <= it <= 6
+data Stop { gap: Gap, spot: Spot, is_idle: Bool }
+type Stops = List<Stop> where it.size <= 5
+data Shift { is_taxi: Bool, is_first_car: Bool, when: When, stops: Stops }
+type Shifts = List<Shift> where it.size <= 4
+
+fn sightings_of(shifts: [Shift]) -> List<Sighting> {
+  var sightings = List<Sighting>()
+  for shift in shifts {
+    var minute = min(shift.when.minute(), 510)
+    for i, stop in shift.stops {
+      minute += stop.gap
+      sightings.push(Sighting {
+        car: (
+          if shift.is_taxi { "taxis" } else { "vans" },
+          if shift.is_first_car { "1" } else { "2" },
+        ),
+        minute,
+        spot: stop.spot,
+        availability: if stop.is_idle { "idle" } else if i % 2 == 0 { "busy" } else { "offline" },
+      })
+    }
+  }
+
+  sightings
 }
 
-test "in any order and with repeats, the server's counts agree with the model's" (rides: Rides) {
-  set_time_limit(120s)
-  with_server(() => {
-    var unsent = List.filled_by(rides.size * 3, i => i)
-    while not unsent.is_empty() {
-      next = Sim.below(unsent.size)
-      (id, kind) = (unsent[next] / 3, unsent[next] % 3)
-      if Sim.below(5) < 4 { _ = unsent.swap_remove(next) }
-      ride = rides[id]
-      place = if ride.is_downtown { downtown } else { airport }
-      _ = match kind {
-        0 => ask("red", "{id}", if ride.is_ann { "ann" } else { "bo" }, ride.asked(), place)
-        1 => cancel("red", "{id}", ride.canceled() else continue)
-        else => pick_up("red", "{id}", ride.picked_up() else continue)
-      }
-    }
-
-    trips = model_trips(rides)
-    for slot in 420..540 by 15 {
-      in_slot = trips.filter(trip => slot <= trip[0].asked() < slot + 15)
-      expected = [true, false]
-        .map(is_downtown => in_slot.filter(trip => trip[0].is_downtown == is_downtown))
-        .filter(in_cell => not in_cell.is_empty())
-      reply = report("planner", "/cells", slot, slot + 15)
-      expect reply.int_at("cells.size") == expected.size
-      for i, in_cell in expected {
-        expect (reply.int_at("cells.{i}.cell.q") == 13239) == in_cell[0][0].is_downtown
-        expect outcomes(reply, "cells.{i}") == model_outcomes(in_cell)
-        expect reply.int_at("cells.{i}.requests") == in_cell.sum(trip => trip.size)
-      }
-    }
+// Two cars that wait where a group asks, since drawn shifts seldom do.
+fn waiting_beside(group: Group) -> List<Sighting> {
+  List.filled_by(6, i => Sighting {
+    car: ("taxis", "waiting {i % 2}"),
+    minute: group.when.minute() + i / 2 * 5,
+    spot: group.spot,
+    availability: "idle",
   })
+}
+
+fn Spot.place(self) -> Place { Place { lat: @lat, lon: @lon } }
+
+fn post_sighting(seen: Sighting) -> Reply {
+  drive(seen.car.1, seen.minute, seen.availability, seen.spot.place(), fleet: seen.car.0)
+}
+
+fn post_in_any_order(rides: [Ride]) {
+  var unsent = List.filled_by(rides.size * 3, i => i)
+  while not unsent.is_empty() {
+    next = Sim.below(unsent.size)
+    (ride, kind) = (rides[unsent[next] / 3], unsent[next] % 3)
+    if Sim.below(5) < 4 { _ = unsent.swap_remove(next) }
+    reply = match kind {
+      0 => ask(ride.app, ride.id, ride.rider, ride.asked, ride.spot.place())
+      1 => cancel(ride.app, ride.id, ride.canceled else continue)
+      else => pick_up(ride.app, ride.id, ride.picked_up else continue)
+    }
+
+    expect reply.status() is 202 | 204
+  }
+}
+
+fn expect_reports_of(groups: [Group], shifts: [Shift]) {
+  rides = rides_of(groups)
+  var day = Day.of(rides)
+  for seen in sightings_of(shifts) + groups.first_items(1).flat_map(waiting_beside) {
+    expect post_sighting(seen).status() == day.hear(seen)
+  }
+
+  post_in_any_order(rides)
+  for slot in 315..555 by 15 {
+    expect report("planner", "/cells", slot, slot + 15).body == day.cells(slot, slot + 15)
+  }
+
+  for (from, to) in [(0, 1440), (300, 360), (360, 480)] {
+    expect report("planner", "/cells", from, to).body == day.cells(from, to)
+    expect report("planner", "/shortages", from, to).body == day.shortages(from, to)
+    expect report("analyst", "/totals", from, to).body == day.totals(from, to)
+  }
+}
+
+test "in any order and with repeats, every report agrees with the model's" (
+  groups: Groups,
+  shifts: Shifts,
+) {
+  set_time_limit(120s)
+  with_server(() => expect_reports_of(groups, shifts))
 }
