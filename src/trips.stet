@@ -69,6 +69,31 @@ fn Trip.with_retry(self, retry: Attempt) -> Trip {
 
 spec fn Trip.covers(self, attempt: Attempt) -> Bool { @started_at <= attempt.at <= @closes_at }
 
+// Whether this attempt has a say in when the trip closes.
+spec fn Trip.waits_for(self, attempt: Attempt) -> Bool {
+  @covers(attempt) and (@pickups == 0 or attempt.picked_up_at is not none)
+}
+
+// The last moment at which a retry of this request may come, in README.md's terms.
+spec fn Attempt.deadline(self) -> Moment {
+  match (@picked_up_at, @canceled_at) {
+    (some(pickup), _) => max(pickup, @at) + 2m
+    (none, some(cancellation)) => max(cancellation, @at) + 30m
+    (none, none) => @at + 1h
+  }
+}
+
+// Whether a trip that began at `start`, and has had these attempts since, is open at `time`. Once a
+// car has come, only pickups hold it open.
+spec fn is_held_open(attempts: [Attempt], start: Moment, time: Moment) -> Bool {
+  has_pickup = any attempt in attempts { attempt.at >= start and attempt.picked_up_at is not none }
+  any attempt in attempts {
+    attempt.at >= start
+      and time <= attempt.deadline()
+      and (attempt.picked_up_at is not none or not has_pickup)
+  }
+}
+
 // Takes one rider's attempts, earliest first, and returns their trips in the same order.
 pub fn fold(attempts: [Attempt]) -> List<Trip> {
   require every i in 1..attempts.size { attempts[i - 1].at <= attempts[i].at }
@@ -84,9 +109,24 @@ pub fn fold(attempts: [Attempt]) -> List<Trip> {
 
   claim result.sum(trip => trip.requests) == attempts.size
 
+  // Each trip counts just its own requests and pickups.
+  claim every trip in result {
+    trip.requests == attempts.count(it => trip.covers(it))
+      and trip.pickups == attempts.count(it => trip.covers(it) and it.picked_up_at is not none)
+  }
+
   // A trip has the place and time of its first request, since it covers none that's earlier.
   claim every trip in result {
     any attempt in attempts { attempt.at == trip.started_at and attempt.cell == trip.cell }
+  }
+
+  // Of requests at the same instant, the one that's listed first gives the place.
+  claim every trip in result {
+    every i, attempt in attempts {
+      if attempt.at == trip.started_at and (i == 0 or attempts[i - 1].at < attempt.at) {
+        trip.cell == attempt.cell
+      }
+    }
   }
 
   // It's served just if one of its requests was picked up.
@@ -111,6 +151,30 @@ pub fn fold(attempts: [Attempt]) -> List<Trip> {
     every attempt in attempts {
       if trip.pickups == 0 and trip.covers(attempt) {
         trip.closes_at >= max(attempt.at, attempt.canceled_at else attempt.at) + 30m
+      }
+    }
+  }
+
+  // A trip closes at the last deadline of its requests, or of its pickups if it has any. So it
+  // can't stay open for good.
+  claim every trip in result {
+    any attempt in attempts {
+      trip.waits_for(attempt) and trip.closes_at == attempt.deadline()
+    }
+  }
+
+  claim every trip in result {
+    every attempt in attempts {
+      if trip.waits_for(attempt) { attempt.deadline() <= trip.closes_at }
+    }
+  }
+
+  // The other harm: unmet demand is never hidden in an earlier trip. A request that doesn't start
+  // its trip was made while the ones before it still held that trip open.
+  claim every trip in result {
+    every i, attempt in attempts {
+      if trip.covers(attempt) and attempt.at > trip.started_at {
+        is_held_open(attempts[..i], trip.started_at, attempt.at)
       }
     }
   }
@@ -144,6 +208,34 @@ pub fn fold(attempts: [Attempt]) -> List<Trip> {
           }
         }
       }
+    }
+
+    invariant every trip in trips { trip.started_at <= attempts[done - 1].at }
+    invariant every trip in trips {
+      trip.requests == attempts[..done].count(it => trip.covers(it))
+    }
+
+    invariant every trip in trips {
+      trip.pickups == attempts[..done].count(it => trip.covers(it) and it.picked_up_at is not none)
+    }
+
+    invariant every k in 0..done { attempts[k].at <= trips[trips.size - 1].closes_at }
+    invariant every trip in trips {
+      any k in 0..done {
+        trip.waits_for(attempts[k]) and trip.closes_at == attempts[k].deadline()
+      }
+    }
+
+    invariant every trip in trips {
+      every k in 0..done {
+        if trip.covers(attempts[k]) and attempts[k].at > trip.started_at {
+          is_held_open(attempts[..k], trip.started_at, attempts[k].at)
+        }
+      }
+    }
+
+    prove if trips.last() is some(current) and attempt.at <= current.closes_at {
+      is_held_open(attempts[..done], current.started_at, attempt.at)
     }
 
     if trips.last() is some(current) and attempt.at <= current.closes_at {
