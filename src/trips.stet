@@ -1,4 +1,6 @@
 // Folds one rider's requests into the trips that they wanted.
+part trip_pieces
+
 import ./grid { Cell }
 
 // A request that's neither canceled nor picked up is taken to have ended after this long.
@@ -179,8 +181,12 @@ pub fn fold(attempts: [Attempt]) -> List<Trip> {
     }
   }
 
+  // So trip_pieces.stet's proofs are about this function.
+  claim result == folded(attempts)
+
   var trips = List<Trip>()
   for done, attempt in attempts {
+    invariant trips == folded(attempts[..done])
     invariant every trip in trips { trip.pickups >= 0 and trip.started_at <= trip.closes_at }
     invariant done == 0 or trips[trips.size - 1].covers(attempts[done - 1])
     invariant every k in 0..done { attempts[k].at <= attempts[done - 1].at }
