@@ -25,46 +25,57 @@ pub fn record(edit state: State, key: BookingKey, event: Event) -> Booking {
 // Replaces the trips that news of this request can affect, and returns the one that it's in. Late
 // news can move a trip's start, join two trips or split one.
 fn refold(edit state: State, changed: RideRequest) -> Trip {
-  rider = changed.rider
-  attempts = affected_attempts(state, changed)
+  Stretch { attempts, stored } = affected_by(state, changed)
   folded = trips.fold(attempts)
 
   starts = Set.of(folded.map(trip => trip.started_at))
-  span = state.trips
-    .all_by(it => it.rider)
-    .from((rider, attempts[0].at))
-    .through((rider, attempts[attempts.size - 1].at))
-  for (started_at, _) in span.keys() {
-    if not starts.has(started_at) { state.trips.remove((started_at, rider)) }
+  for trip in stored {
+    if not starts.has(trip.started_at) { state.trips.remove((trip.started_at, changed.rider)) }
   }
 
   for trip in folded {
-    key = (trip.started_at, rider)
-    if state.trips.get(key) != some(trip) { state.trips.put(key, trip) }
+    if not stored.has(trip) { state.trips.put((trip.started_at, changed.rider), trip) }
   }
 
   folded.last_where(trip => trip.started_at <= changed.at) else panic("each request is in a trip")
 }
 
-// The rider's attempts around the changed one. Both ends are places where a trip starts both before
-// and after the change, so the rest of the rider's history stays as it is.
-fn affected_attempts(state: State, changed: RideRequest) -> List<Attempt> {
-  rider = changed.rider
-  earlier = state.trips.all_by(it => it.rider).under(rider).through((rider, changed.at))
-  since = match earlier.reversed().limit(1).values() {
-    [trip] if changed.at <= trip.closes_at => trip.started_at
-    else => changed.at
-  }
+// Part of a rider's history, and the trips that are stored for it so far.
+data Stretch { attempts: List<Attempt>, stored: List<Trip> }
 
-  var attempts = List<Attempt>(), may_join_until = changed.at
+// The rider's history around the changed request. Both ends are places where a trip starts both
+// before and after the change, so the rest of the history stays as it is.
+fn affected_by(state: State, changed: RideRequest) -> Stretch {
+  rider = changed.rider
+  var attempts = List<Attempt>(), stored = List<Trip>(), may_join_until = changed.at
+  if trip_at(state, rider, changed.at) is some(trip) { stored.push(trip) }
+
+  since = stored.first()?.started_at else changed.at
   for row in state.bookings.all_by(it => it.rider).under(rider).from((rider, since)) {
     attempt = attempt_of(row.value())
-    if attempt.at > may_join_until and state.trips.has((attempt.at, rider)) { break }
+    is_in_last_trip = stored.last() is some(last) and attempt.at <= last.closes_at
+    if not is_in_last_trip and state.trips.get((attempt.at, rider)) is some(next) {
+      if attempt.at > may_join_until { break }
+      stored.push(next)
+    }
+
     attempts.push(attempt)
     may_join_until = max(may_join_until, attempt.closes_at())
   }
 
-  attempts
+  Stretch { attempts, stored }
+}
+
+// The rider's stored trip that's open at this time.
+fn trip_at(state: State, rider: Str, time: Moment) -> Trip? {
+  // Most news is of a trip's first request, and on disk a lookup costs much less than a walk.
+  if state.trips.get((time, rider)) is some(trip) { return trip }
+
+  earlier = state.trips.all_by(it => it.rider).under(rider).through((rider, time))
+  match earlier.reversed().limit(1).values() {
+    [trip] if time <= trip.closes_at => trip
+    else => none
+  }
 }
 
 fn attempt_of(booking: Booking) -> Attempt {
