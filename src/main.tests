@@ -134,6 +134,27 @@ test "a trip is open, then abandoned, and then served when its pickup is posted 
   })
 }
 
+test "trips are told apart by a microsecond, and riders by their last byte" {
+  with_server(() => {
+    for rider in ["a", "a\u{0}", "a\u{0}b", "a\u{10ffff}"] {
+      // The one at 01:00 just meets its trip's deadline, and the one at 02:00 just misses the next.
+      for time_of_day in ["02:00:00.000002", "00:00:00.000001", "01:00:00.000001"] {
+        body = json.object()
+          .put("request", "{rider} {time_of_day}")
+          .put("rider", rider)
+          .put("at", "2027-03-01T{time_of_day}Z")
+          .put("lat", 1.284)
+          .put("lon", 103.851)
+        expect client("red").post("/requests", body.finish()).status() == 204
+      }
+    }
+
+    first_hours = report("planner", "/cells", 0, 120)
+    expect first_hours.int_at("cells.0.trips") == 4 and first_hours.int_at("cells.0.requests") == 8
+    expect report("planner", "/cells", 120, 135).int_at("cells.0.trips") == 4
+  })
+}
+
 test "a report covers whole quarter hours, and a day at most" {
   with_server(() => {
     for (from, to) in [(1, 15), (0, 14), (15, 15), (30, 15), (0, 1455)] {

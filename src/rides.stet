@@ -1,6 +1,6 @@
 // Saves what apps post, and keeps each rider's stored trips equal to the fold of their requests.
 import ./bookings { Booking, Event, RideRequest }
-import ./state { BookingKey, State }
+import ./state { BookingKey, State, TripKey }
 import ./trips { Attempt, Trip }
 
 // Each event folds its trip again while other writers wait. No person comes near this, but an app
@@ -30,10 +30,22 @@ fn refold(edit state: State, changed: RideRequest) -> Trip {
 
   starts = Set.of(folded.map(trip => trip.started_at))
   for trip in stored {
+    invariant every key: TripKey {
+      state.trips.row(key) is none
+        or state.trips.row(key) == (old state).trips.row(key)
+        or state.trips.row(key)?.started_at == key.0
+    }
+
     if not starts.has(trip.started_at) { state.trips.remove((trip.started_at, changed.rider)) }
   }
 
   for trip in folded {
+    invariant every key: TripKey {
+      state.trips.row(key) is none
+        or state.trips.row(key) == (old state).trips.row(key)
+        or state.trips.row(key)?.started_at == key.0
+    }
+
     if not stored.has(trip) { state.trips.put((trip.started_at, changed.rider), trip) }
   }
 

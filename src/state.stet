@@ -4,6 +4,7 @@ import server/store
 import ./bookings { Booking }
 import ./cars { Report }
 import ./grid { Cell }
+import ./trip_rules
 import ./trips { Trip }
 
 // An app's name, and its own id for a request.
@@ -71,6 +72,20 @@ pub State is saved_state.Stored {
 
     counted_pickups = after.trips.total_change(before.trips, trip => trip.pickups)
     tx.guard_rule("the trips account for every pickup", counted_pickups == new_pickups)
+
+    // Reports find a trip by its key.
+    under_own_start = after.trips.all_changes(before.trips, (key, _, new_trip) => {
+      trip = new_trip else return true
+      key.0 == trip.started_at
+    })
+
+    kept_under_own_start = tx.keeps_rule("a trip is stored under its start", under_own_start)
+    proved require kept_under_own_start
+
+    // With the count of requests, these two leave no request out of a trip, or in two.
+    tx.guard_rule("a rider's trips don't overlap", trip_rules.none_overlap(before, after))
+    are_folded = trip_rules.all_match_their_requests(before, after)
+    tx.guard_rule("a trip is the fold of its requests", are_folded)
 
     // Otherwise a car's minutes could be counted a second time.
     only_forward = after.cars.all_changes(before.cars, (_, old_report, new_report) => {

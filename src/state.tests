@@ -2,11 +2,16 @@
 // would notice if a rule were weakened or removed.
 import ./bookings { RideRequest }
 
-fn is_allowed(before: State, make_edit: fn(edit State)) -> Bool {
+// The name of the first rule that this edit breaks, or "".
+fn broken_by(before: State, make_edit: fn(edit State)) -> Text {
   var after = copy before, tx = saved_state.fake_tx("red", Moment.epoch())
   make_edit(edit after)
   saved_state.run_rules(before, after, edit tx)
-  tx.broken_rule is none
+  tx.broken_rule.map(rule => "{rule.text()}") else ""
+}
+
+fn is_allowed(before: State, make_edit: fn(edit State)) -> Bool {
+  broken_by(before, make_edit) == ""
 }
 
 test "what an app has posted is kept" {
@@ -23,26 +28,129 @@ test "what an app has posted is kept" {
   expect not is_allowed(before, state => state.bookings.remove(key))
 }
 
-// Whether the rules allow a first booking along with a trip that has these counts.
-fn may_count(is_picked_up: Bool, requests: Int, pickups: Int) -> Bool {
-  (at, cell) = (Moment.epoch(), Cell { q: 0, r: 0 })
-  request = RideRequest { rider: "ann", at, cell }
-  is_allowed(State {}, state => {
-    state.bookings.put(("red", "1"), Booking {
-      request,
-      picked_up_at: if is_picked_up { at } else { none },
-    })
+const here = Cell { q: 0, r: 0 }
+const there = Cell { q: 1, r: 0 }
 
-    state.trips.put((at, "ann"), Trip { started_at: at, cell, closes_at: at, requests, pickups })
+fn minute(n: Int) -> Moment { Moment.epoch() + n * 1m }
+
+// Saves a request whose id is its rider and its minute.
+fn ask(edit state: State, rider: Str, at: Int, canceled: Int? = none, picked_up: Int? = none) {
+  state.bookings.put(("red", "{rider}{at}"), Booking {
+    request: RideRequest { rider, at: minute(at), cell: here },
+    canceled_at: canceled.map(minute),
+    picked_up_at: picked_up.map(minute),
   })
 }
 
+fn trip_of(start: Int, close: Int, requests: Int = 1, pickups: Int = 0) -> Trip {
+  Trip { started_at: minute(start), cell: here, closes_at: minute(close), requests, pickups }
+}
+
+fn put_trip(edit state: State, rider: Str, trip: Trip) {
+  state.trips.put((trip.started_at, rider), trip)
+}
+
+// The rule that's broken by saving Ann's first request, at minute 10, along with this trip.
+fn broken_by_first(trip: Trip, picked_up: Int? = none) -> Text {
+  broken_by(State {}, state => {
+    ask(edit state, "ann", 10, picked_up: picked_up)
+    put_trip(edit state, "ann", trip)
+  })
+}
+
+// Ann has two trips, and Bo has one.
+fn with_three_trips() -> State {
+  var state = State {}
+  for (rider, at) in [("ann", 0), ("ann", 100), ("bo", 0)] {
+    ask(edit state, rider, at)
+    put_trip(edit state, rider, trip_of(at, at + 60))
+  }
+
+  state
+}
+
 test "the trips account for every request" {
-  expect may_count(false, 1, 0) and not may_count(false, 0, 0) and not may_count(false, 2, 0)
+  rule = "the trips account for every request"
+  expect broken_by_first(trip_of(10, 70)) == ""
+  expect broken_by_first(trip_of(10, 70, requests: each(0, 2))) == rule
+  expect broken_by(State {}, state => ask(edit state, "ann", 0)) == rule
+  expect broken_by(with_three_trips(), state => state.trips.remove((minute(0), "bo"))) == rule
 }
 
 test "the trips account for every pickup" {
-  expect may_count(true, 1, 1) and not may_count(true, 1, 0) and not may_count(false, 1, 1)
+  rule = "the trips account for every pickup"
+  expect broken_by_first(trip_of(10, 17, pickups: 1), picked_up: 15) == ""
+  expect broken_by_first(trip_of(10, 17), picked_up: 15) == rule
+  expect broken_by_first(trip_of(10, 70, pickups: 1)) == rule
+}
+
+test "a trip is stored under its start" {
+  broken = broken_by(State {}, state => {
+    ask(edit state, "ann", 10)
+    state.trips.put((minute(20), "ann"), trip_of(10, 70))
+  })
+
+  expect broken == "a trip is stored under its start"
+}
+
+const not_folded = "a trip is the fold of its requests"
+
+test "a trip has its first request's place and time, and closes when it should" {
+  expect broken_by_first(Trip { ..trip_of(10, 70), cell: there }) == not_folded
+  expect broken_by_first(trip_of(each(9, 11), 70)) == not_folded
+  expect broken_by_first(trip_of(10, each(10, 69, 71))) == not_folded
+  expect broken_by_first(trip_of(10, 5)) != ""  // The rule on overlaps is the first to see this.
+}
+
+test "a pickup counts for its own trip" {
+  for (rider, start, expected) in [
+    ("ann", 0, ""),
+    ("ann", 100, not_folded),
+    ("bo", 0, not_folded),
+  ] {
+    broken = broken_by(with_three_trips(), state => {
+      ask(edit state, "ann", 0, picked_up: 5)
+      put_trip(edit state, rider, trip_of(start, start + 7, pickups: 1))
+    })
+
+    expect broken == expected
+  }
+}
+
+test "news of a request can't leave its trip as it was" {
+  expect broken_by(with_three_trips(), state => ask(edit state, "ann", 0, canceled: 5))
+    == not_folded
+  expect is_allowed(with_three_trips(), state => ask(edit state, "ann", 0, canceled: 30))
+}
+
+test "two trips can't be stored as one" {
+  broken = broken_by(with_three_trips(), state => {
+    state.trips.remove((minute(100), "ann"))
+    put_trip(edit state, "ann", trip_of(0, 160, requests: 2))
+  })
+
+  expect broken == not_folded
+}
+
+test "a rider's trips don't overlap" {
+  rule = "a rider's trips don't overlap"
+
+  // A new trip may neither start during another, nor still be open when the next one starts.
+  for (at, close, expected) in [(60, 90, rule), (61, 91, ""), (69, 99, ""), (70, 100, rule)] {
+    broken = broken_by(with_three_trips(), state => {
+      ask(edit state, "ann", at, canceled: at)
+      put_trip(edit state, "ann", trip_of(at, close))
+    })
+
+    expect broken == expected
+  }
+
+  stretched = broken_by(with_three_trips(), state => {
+    ask(edit state, "ann", 0, canceled: 70)
+    put_trip(edit state, "ann", trip_of(0, 100))
+  })
+
+  expect stretched == rule
 }
 
 test "a car's reports only move forward in time" {
