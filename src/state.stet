@@ -4,6 +4,7 @@ import server/store
 import ./bookings { Booking }
 import ./cars { Report }
 import ./grid { Cell }
+import ./idle_rules
 import ./trip_rules
 import ./trips { Trip }
 
@@ -95,5 +96,13 @@ pub State is saved_state.Stored {
 
     kept_only_forward = tx.keeps_rule("a car's reports only move forward in time", only_forward)
     proved require kept_only_forward
+
+    nothing_else = idle_rules.adds_nothing_else(before, after)
+    kept_nothing_else = tx.keeps_rule("only an idle report adds idle time, once", nothing_else)
+    proved require kept_nothing_else
+
+    nothing_missed = idle_rules.misses_nothing(before, after)
+    kept_nothing_missed = tx.keeps_rule("an idle report's time is added", nothing_missed)
+    proved require kept_nothing_missed
   }
 }

@@ -1,6 +1,7 @@
 // These tests break each rule in `State.rules` on purpose. The routes never do, so nothing else
 // would notice if a rule were weakened or removed.
 import ./bookings { RideRequest }
+import ./cars { Availability }
 
 // The name of the first rule that this edit breaks, or "".
 fn broken_by(before: State, make_edit: fn(edit State)) -> Text {
@@ -155,10 +156,50 @@ test "a rider's trips don't overlap" {
 
 test "a car's reports only move forward in time" {
   car: CarKey = ("taxis", "1")
-  first = Report { at: Moment.epoch() + 1h, cell: Cell { q: 0, r: 0 }, availability: :idle }
+  first = Report { at: Moment.epoch() + 1h, cell: here, availability: :busy }
   var before = State {}
   before.cars.put(car, first)
   expect is_allowed(before, state => state.cars.put(car, Report { ..first, at: first.at + 1s }))
-  expect not is_allowed(before, state => state.cars.put(car, Report { ..first, at: first.at - 1s }))
-  expect not is_allowed(before, state => state.cars.remove(car))
+
+  rule = "a car's reports only move forward in time"
+  expect broken_by(before, state => state.cars.put(car, Report { ..first, at: first.at - 1s }))
+    == rule
+  expect broken_by(before, state => state.cars.put(car, Report { ..first, cell: there })) == rule
+  expect broken_by(before, state => state.cars.remove(car)) == rule
+}
+
+// The rule that's broken if a car that reported here at minute 13 reports again at minute 17, and
+// these minutes are saved as the idle time of their slots and cells. Slot 0 had 10 minutes here.
+fn broken_by_idle(availability: Availability, totals: [(Int, Cell, Int)]) -> Text {
+  car: CarKey = ("taxis", "1")
+  var before = State {}
+  before.cars.put(car, Report { at: minute(13), cell: here, availability })
+  before.idle.put((minute(0), here), 10m)
+  broken_by(before, state => {
+    state.cars.put(car, Report { at: minute(17), cell: there, availability: :idle })
+    for (slot, cell, total) in totals { state.idle.put((minute(slot), cell), total * 1m) }
+  })
+}
+
+test "only an idle report adds idle time, once" {
+  rule = "only an idle report adds idle time, once"
+  expect broken_by_idle(:idle, [(0, here, 12), (15, here, 2)]) == ""
+  expect broken_by_idle(:idle, [(0, here, 14), (15, here, 4)]) == rule
+  expect broken_by_idle(:idle, [(0, here, 2), (15, here, 2)]) == rule
+  expect broken_by_idle(:idle, [(0, here, 12), (15, there, 2)]) == rule
+  expect broken_by_idle(:idle, [(0, here, 12), (15, here, 2), (13, here, 4)]) == rule
+  expect broken_by_idle(:busy, []) == ""
+  expect broken_by_idle(each(:busy, :offline), [(0, here, 12), (15, here, 2)]) == rule
+
+  var before = State {}
+  before.idle.put((minute(0), here), 10m)
+  expect broken_by(before, state => state.idle.put((minute(0), here), 11m)) == rule
+  expect broken_by(before, state => state.idle.remove((minute(0), here))) == rule
+}
+
+test "an idle report's time is added" {
+  rule = "an idle report's time is added"
+  expect broken_by_idle(:idle, []) == rule
+  expect broken_by_idle(:idle, [(0, here, 12)]) == rule
+  expect broken_by_idle(:idle, [(15, here, 2)]) == rule
 }
