@@ -31,6 +31,11 @@ fn post_position(fleet: Fleet, request: Request, position: Position) -> Response
 
 // Only a car's latest report is kept, so the time before that has been counted for good.
 fn record(edit state: State, car: CarKey, report: Report) {
+  // The rules on saved data would also hold if reports were refused or dropped.
+  claim fails
+    == ((old state).cars.row(car) is some(last) and report.at <= last.at and report != last)
+  claim if succeeds { state.cars.row(car) == report }
+
   if state.cars.get(car) is some(latest) {
     if report == latest { return }
     if report.at <= latest.at {

@@ -11,6 +11,21 @@ pub type Refusal = id_reused | trip_too_long
 
 // Returns the booking as it now is. Call it in a change, since it may fail after an edit.
 pub fn record(edit state: State, key: BookingKey, event: Event) -> Booking {
+  // The rules on saved data would also hold if events were refused or dropped.
+  claim if succeeds {
+    state.bookings.row(key) == result
+      and result == ((old state).bookings.row(key) else Booking {}).with_event(event)
+  }
+
+  claim every other: BookingKey {
+    other == key or state.bookings.row(other) == (old state).bookings.row(other)
+  }
+
+  // A cancellation, a pickup or a repeat is never refused.
+  claim if fails {
+    event is :requested(request) and (old state).bookings.row(key)?.request != request
+  }
+
   known = state.bookings.get(key) else Booking {}
   booking = known.with_event(event) else fail Refusal.id_reused
   if booking == known { return booking }
