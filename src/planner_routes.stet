@@ -6,9 +6,10 @@ import server/verbs { Verbs }
 import ./access { Planner }
 import ./grid { Cell, Point }
 import ./periods { Period, slot_length }
+import ./rows
 import ./shortages { Cause }
 import ./state { database, State }
-import ./tallies { Tally, Totals }
+import ./tallies { Figure, Tally, Totals, share, tally_at }
 
 pub fn add_routes(edit router: http.Router<Text>) {
   router.read("GET /cells", list_cells)
@@ -50,21 +51,106 @@ fn shortages_in(state: State, slot: Moment, now: Moment) -> List<Shortage> {
   })
 }
 
+// A figure for the stored trips that started in this cell, from `from` up to but not including
+// `to`.
+spec fn stored_figure(
+  state: State,
+  cell: Cell,
+  figure: Figure,
+  from: Moment,
+  to: Moment,
+  now: Moment,
+) -> Int {
+  state.trips.entries().sum(row => {
+    if from <= row.0.0 < to and row.1.cell == cell { share(row.1, figure, now) } else { 0 }
+  })
+}
+
+spec fn stored_idle(state: State, cell: Cell, slots: [Moment]) -> Duration {
+  last = slots.last() else return 0s
+  stored_idle(state, cell, slots[..slots.size - 1]) + (state.idle.row((last, cell)) else 0s)
+}
+
 // Reads a slot at a time, so that a city's whole day is never in memory at once.
 fn tally(state: State, slots: [Moment], now: Moment) -> Map<Cell, Tally> {
-  var by_cell = Map<Cell, Tally>()
-  for slot in slots {
-    started = state.trips.all().from(slot).before(slot + slot_length).values()
-    tallies.add_trips(edit by_cell, started, now)
-    for ((_, cell), idle) in state.idle.all().under(slot).to_list() {
-      tallies.add_idle(edit by_cell, cell, idle)
+  require not slots.is_empty() and periods.are_consecutive(slots, slot_length)
+
+  claim every cell: Cell {
+    every figure: Figure {
+      tally_at(result, cell).figure(figure)
+        == stored_figure(state, cell, figure, slots[0], slots[slots.size - 1] + 15m, now)
     }
+  }
+
+  claim every cell: Cell {
+    tally_at(result, cell).idle == stored_idle(state, cell, slots)
+  }
+
+  var by_cell = Map<Cell, Tally>()
+  spec var reached = slots[0]
+  for done, slot in slots {
+    invariant slots[0] <= reached
+      and reached == if done == 0 { slots[0] } else { slots[done - 1] + 15m }
+    invariant every cell: Cell {
+      every figure: Figure {
+        tally_at(by_cell, cell).figure(figure)
+          == stored_figure(state, cell, figure, slots[0], reached, now)
+      }
+    }
+
+    invariant every cell: Cell {
+      tally_at(by_cell, cell).idle == stored_idle(state, cell, slots[..done])
+    }
+
+    prove reached == slot
+    prove every cell: Cell {
+      every figure: Figure {
+        stored_figure(state, cell, figure, slots[0], slot + 15m, now)
+          == stored_figure(state, cell, figure, slots[0], slot, now)
+            + stored_figure(state, cell, figure, slot, slot + 15m, now)
+      }
+    }
+
+    add_slot(edit by_cell, state, slot, now)
+    spec reached = slot + 15m
   }
 
   by_cell
 }
 
+fn add_slot(edit by_cell: Map<Cell, Tally>, state: State, slot: Moment, now: Moment) {
+  claim every cell: Cell {
+    every figure: Figure {
+      tally_at(by_cell, cell).figure(figure)
+        == tally_at(old by_cell, cell).figure(figure)
+          + stored_figure(state, cell, figure, slot, slot + 15m, now)
+    }
+  }
+
+  claim every cell: Cell {
+    tally_at(by_cell, cell).idle
+      == tally_at(old by_cell, cell).idle + (state.idle.row((slot, cell)) else 0s)
+  }
+
+  started = rows.trips_between(state, slot, slot + slot_length).map(row => row.1)
+  prove every cell: Cell {
+    every figure: Figure {
+      started.sum(trip => if trip.cell == cell { share(trip, figure, now) } else { 0 })
+        == stored_figure(state, cell, figure, slot, slot + 15m, now)
+    }
+  }
+
+  tallies.add_trips(edit by_cell, started, now)
+  tallies.add_idle(edit by_cell, rows.idle_in(state, slot))
+}
+
 fn cell_totals(by_cell: Map<Cell, Tally>) -> List<CellTotals> {
+  // Each cell gets one row, with its own totals.
+  claim result.size == by_cell.size
+  claim every cell, counted in by_cell {
+    any row in result { row.cell == cell and row.totals.value == counted.totals() }
+  }
+
   by_cell
     .map((cell, counted) => CellTotals {
       cell,

@@ -1,7 +1,7 @@
 // Adds up the trips and the idle time of cars in each cell.
 import json { Json }
 import ./grid { Cell }
-import ./trips { Outcome, Trip }
+import ./trips { Trip }
 
 pub data Tally {
   requests: Int = 0,
@@ -22,17 +22,44 @@ pub fn Tally.add_trip(edit self, trip: Trip, now: Moment) {
   }
 }
 
-spec fn count_in(cell: Cell, outcome: Outcome, started: [Trip], now: Moment) -> Int {
-  started.count(trip => trip.cell == cell and trip.outcome(now) == outcome)
+// Lets one claim speak of all of a tally's counts.
+pub type Figure = requests | served | abandoned | open
+
+pub spec fn Tally.figure(self, figure: Figure) -> Int {
+  match figure {
+    :requests => @requests
+    :served => @served
+    :abandoned => @abandoned
+    :open => @open
+  }
+}
+
+// What a trip adds to a figure: its requests, and one to just one of the other three.
+pub spec fn share(trip: Trip, figure: Figure, now: Moment) -> Int {
+  match (figure, trip.outcome(now)) {
+    (:requests, _) => trip.requests
+    (:served, :served) | (:abandoned, :abandoned) | (:open, :open) => 1
+    else => 0
+  }
+}
+
+// A cell that isn't listed has nothing.
+pub spec fn tally_at(by_cell: Map<Cell, Tally>, cell: Cell) -> Tally {
+  by_cell.get(cell) else Tally {}
 }
 
 pub fn add_trips(edit by_cell: Map<Cell, Tally>, started: [Trip], now: Moment) {
-  // Each trip adds one to just one of three counts, in its own cell.
+  // Each trip counts once, in its own cell.
   claim every cell: Cell {
-    (was, tally) = ((old by_cell).get(cell) else Tally {}, by_cell.get(cell) else Tally {})
-    tally.served == was.served + count_in(cell, :served, started, now)
-      and tally.abandoned == was.abandoned + count_in(cell, :abandoned, started, now)
-      and tally.open == was.open + count_in(cell, :open, started, now)
+    every figure: Figure {
+      tally_at(by_cell, cell).figure(figure)
+        == tally_at(old by_cell, cell).figure(figure)
+          + started.sum(trip => if trip.cell == cell { share(trip, figure, now) } else { 0 })
+    }
+  }
+
+  claim every cell: Cell {
+    tally_at(by_cell, cell).idle == tally_at(old by_cell, cell).idle
   }
 
   for trip in started {
@@ -40,8 +67,37 @@ pub fn add_trips(edit by_cell: Map<Cell, Tally>, started: [Trip], now: Moment) {
   }
 }
 
-pub fn add_idle(edit by_cell: Map<Cell, Tally>, cell: Cell, idle: Duration) {
-  by_cell.get_or_insert(cell, Tally {}).idle += idle
+pub fn add_idle(edit by_cell: Map<Cell, Tally>, idle: [(Cell, Duration)]) {
+  proved require every j in 0..idle.size {
+    every i in 0..j { idle[i].0 != idle[j].0 }
+  }
+
+  claim every (cell, length) in idle {
+    tally_at(by_cell, cell).idle == tally_at(old by_cell, cell).idle + length
+  }
+
+  claim every cell: Cell {
+    (was, tally) = (tally_at(old by_cell, cell), tally_at(by_cell, cell))
+    tally == if any row in idle { row.0 == cell } { Tally { ..was, idle: tally.idle } } else { was }
+  }
+
+  for done, (cell, length) in idle {
+    invariant every i in 0..done {
+      tally_at(by_cell, idle[i].0).idle == tally_at(old by_cell, idle[i].0).idle + idle[i].1
+    }
+
+    invariant every other: Cell {
+      (was, tally) = (tally_at(old by_cell, other), tally_at(by_cell, other))
+      tally
+        == if any i in 0..done { idle[i].0 == other } {
+          Tally { ..was, idle: tally.idle }
+        } else {
+          was
+        }
+    }
+
+    by_cell.get_or_insert(cell, Tally {}).idle += length
+  }
 }
 
 pub fn sum(parts: [Tally]) -> Tally {
@@ -67,6 +123,13 @@ pub data Totals is Json {
 }
 
 pub fn Tally.totals(self) -> Totals {
+  claim (result.requests, result.served, result.abandoned, result.open)
+    == (@requests, @served, @abandoned, @open)
+  claim result.trips == @served + @abandoned + @open
+  claim if @idle >= 0s {
+    result.idle_car_minutes.units == @idle.micros() * 10 / (1m).micros()
+  }
+
   Totals {
     requests: @requests,
     trips: @trips(),
