@@ -42,6 +42,13 @@ fn list_shortages(_: Planner, request: Request, period: Period) -> ShortagesRepo
 }
 
 fn shortages_in(state: State, slot: Moment, now: Moment) -> List<Shortage> {
+  // Cars are said to have declined only if some were saved as idle in that area and slot.
+  claim every area in result {
+    area.from == slot
+      and (area.cause is :lacking_cars
+        or any row in area.cells { (state.idle.row((slot, row.cell)) else 0s) >= 5m })
+  }
+
   shortages.areas(tally(state, [slot], now)).map(area => Shortage {
     from: slot,
     to: slot + slot_length,

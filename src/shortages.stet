@@ -28,13 +28,36 @@ fn cause_of(cells: [Tally]) -> Cause {
   if had_car * 2 >= cells.sum(cell => cell.abandoned) { :cars_declined } else { :lacking_cars }
 }
 
+spec fn Area.has_only_short_cells_of(self, all: Map<Cell, Tally>) -> Bool {
+  every cell, tally in @by_cell {
+    all.get(cell) == tally
+      and tally.abandoned > 0
+      and tally.abandoned * 4 >= tally.served + tally.open
+  }
+}
+
+spec fn Area.blames_only_idle_cars(self) -> Bool {
+  @cause is :lacking_cars or any _, tally in @by_cell { tally.idle >= 5m }
+}
+
 // Returns the areas with the most abandoned trips first.
 pub fn areas(by_cell: Map<Cell, Tally>) -> List<Area> {
+  // An area has only short cells, with their own tallies.
+  claim every area in result { area.has_only_short_cells_of(by_cell) }
+
+  // The harm: drivers are blamed where no cell had a car to spare.
+  claim every area in result { area.blames_only_idle_cars() }
+
   short = Set.of(by_cell.keys().filter(cell => is_short(by_cell[cell])))
   var found = List<Area>(), seen = Set<Cell>()
   for start in short.keys().sorted() {
+    invariant every area in found {
+      area.has_only_short_cells_of(by_cell) and area.blames_only_idle_cars()
+    }
+
     if seen.has(start) { continue }
     connected = graph.reachable([start], cell => cell.neighbors().filter(next => short.has(next)))
+    prove every cell in connected.keys() { short.has(cell) }
     seen.add_all(connected)
 
     inside = Map.of(connected.keys(), cell => (cell, by_cell[cell]))
