@@ -4,9 +4,10 @@ import json { Json }
 import server/http { Request }
 import server/verbs { Verbs }
 import ./access { Analyst }
-import ./disclosure { RiderTrip }
+import ./disclosure
 import ./grid { Cell, Point }
 import ./periods { Period }
+import ./rows
 import ./state { database, State }
 import ./tallies { Totals }
 
@@ -32,13 +33,11 @@ fn list_totals(_: Analyst, request: Request, period: Period) -> TotalsReport {
 
 fn totals_in(state: State, from: Moment, now: Moment) -> List<DistrictTotals> {
   to = from + 1h
-  started = state.trips.all()
-    .from(from)
-    .before(to)
-    .to_list()
-    .map((((_, rider), trip)) => RiderTrip { rider, trip })
-  idle =
-    state.idle.all().from(from).before(to).to_list().map((((_, cell), length)) => (cell, length))
+  started = rows.trips_between(state, from, to)
+  idle = rows.idle_in(state, from)
+    + rows.idle_in(state, from + 15m)
+    + rows.idle_in(state, from + 30m)
+    + rows.idle_in(state, from + 45m)
 
   // These are sorted so that their order doesn't tell where the hour's first trips were.
   disclosure.disclose(started, idle, now)
