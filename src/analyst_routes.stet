@@ -1,15 +1,17 @@
 // The one report that outside analysts may see.
+part privacy
+
 import format { Flat }
 import json { Json }
 import server/http { Request }
 import server/verbs { Verbs }
 import ./access { Analyst }
 import ./disclosure
-import ./grid { Cell, Point }
+import ./grid { Cell, District, Point }
 import ./periods { Period }
-import ./rows
+import ./rows { TripRow }
 import ./state { database, State }
-import ./tallies { Totals }
+import ./tallies { Tally, Totals, share }
 
 pub fn add_routes(edit router: http.Router<Text>) { router.read("GET /totals", list_totals) }
 
@@ -23,27 +25,90 @@ data DistrictTotals is Json {
 
 data TotalsReport is Json { published_until: Moment, districts: List<DistrictTotals> }
 
+// privacy.stet's proof is about `totals_report`, so put any new logic there and not here.
 fn list_totals(_: Analyst, request: Request, period: Period) -> TotalsReport {
   now = Clock.now()
+  database.read(request, state => totals_report(state, period, now))
+}
+
+fn totals_report(state: State, period: Period, now: Moment) -> TotalsReport {
   published_until = disclosure.published_until(now)
   hours = period.steps(1h).filter(hour => hour < published_until)
-  districts = database.read(request, state => hours.flat_map(hour => totals_in(state, hour, now)))
-  TotalsReport { published_until, districts }
+  TotalsReport { published_until, districts: totals_through(state, hours, now) }
+}
+
+fn totals_through(state: State, hours: [Moment], now: Moment) -> List<DistrictTotals> {
+  proved require hours.strictly_sorted((a, b) => a < b)
+
+  claim lists_just(result, state, hours, now)
+
+  var found = List<DistrictTotals>()
+  for done, hour in hours {
+    invariant lists_just(found, state, hours[..done], now)
+
+    found.append(totals_in(state, hour, now))
+  }
+
+  found
 }
 
 fn totals_in(state: State, from: Moment, now: Moment) -> List<DistrictTotals> {
-  to = from + 1h
-  started = rows.trips_between(state, from, to)
+  claim lists_just(result, state, [from], now)
+
+  started = rows.trips_between(state, from, from + 1h)
   idle = rows.idle_in(state, from)
     + rows.idle_in(state, from + 15m)
     + rows.idle_in(state, from + 30m)
     + rows.idle_in(state, from + 45m)
+  prove every district: District {
+    disclosure.trips_of(district, started) == trips_there(state, from, district)
+      and disclosure.idle_of(district, idle) == idle_there(state, from, district)
+  }
+
+  shown = disclosure.disclose(started, idle, now)
+  prove every district: District { shown.has(district) == is_crowded(state, from, district) }
+  prove every district: District {
+    if shown.get(district) is some(tally) {
+      there = trips_there(state, from, district)
+      tally.requests == there.sum(row => share(row.1, :requests, now))
+        and tally.served == there.sum(row => share(row.1, :served, now))
+        and tally.abandoned == there.sum(row => share(row.1, :abandoned, now))
+        and tally.open == there.sum(row => share(row.1, :open, now))
+    }
+  } by {
+    spec tally = shown.get(district) else Tally {}
+    prove tally.figure(:requests) == tally.requests
+      and tally.figure(:served) == tally.served
+      and tally.figure(:abandoned) == tally.abandoned
+      and tally.figure(:open) == tally.open
+  }
+
+  found = district_totals(shown, from)
+  prove every row in found { row.is_right(state, now) }
+  found
+}
+
+fn district_totals(shown: Map<District, Tally>, from: Moment) -> List<DistrictTotals> {
+  claim result.strictly_sorted(comes_before)
+  claim every row in result {
+    row.from == from
+      and row.to == from + 1h
+      and identical(row.center, row.district.center())
+      and shown.get(District { middle: row.district }) is some(tally)
+      and row.totals.value.shows(tally)
+  }
+
+  claim every district: District {
+    if shown.has(district) {
+      any row in result { row.district == district.middle }
+    }
+  }
 
   // These are sorted so that their order doesn't tell where the hour's first trips were.
-  disclosure.disclose(started, idle, now)
+  shown
     .map((district, tally) => DistrictTotals {
       from,
-      to,
+      to: from + 1h,
       district: district.middle,
       center: district.middle.center(),
       totals: Flat(tally.totals()),

@@ -155,7 +155,7 @@ fn cell_totals(by_cell: Map<Cell, Tally>) -> List<CellTotals> {
   // Each cell gets one row, with its own totals.
   claim result.size == by_cell.size
   claim every cell, counted in by_cell {
-    any row in result { row.cell == cell and row.totals.value == counted.totals() }
+    any row in result { row.cell == cell and row.totals.value.shows(counted) }
   }
 
   by_cell

@@ -20,8 +20,13 @@ pub fn trips_between(state: State, from: Moment, to: Moment) -> List<TripRow> {
   found
 }
 
+pub spec fn saved_idle(state: State, slot: Moment) -> [(Cell, Duration)] {
+  state.idle.entries().filter(row => row.0.0 == slot).map(row => (row.0.1, row.1))
+}
+
 // Each cell's idle time in one slot.
 pub fn idle_in(state: State, slot: Moment) -> List<(Cell, Duration)> {
+  claim result == saved_idle(state, slot)
   claim every (cell, length) in result { state.idle.row((slot, cell)) == length }
   claim every cell: Cell {
     state.idle.row((slot, cell)) is none or any row in result { row.0 == cell }
@@ -34,5 +39,11 @@ pub fn idle_in(state: State, slot: Moment) -> List<(Cell, Duration)> {
   found = state.idle.all().under(slot).to_list()
   prove every row in found { row.0.0 == slot and state.idle.row(row.0) == row.1 }
   prove found.strictly_sorted((a, b) => a.0 < b.0)
+  spec wanted = state.idle.entries().filter(row => row.0.0 == slot)
+  prove every row in found { state.idle.entries().has(row) }
+  prove every row in found { wanted.has(row) }
+  prove every row in wanted { found.has(row) }
+  prove state.idle.entries().strictly_sorted((a, b) => a.0 < b.0)
+  proof same_members_sorted(found, wanted, (a, b) => a.0 < b.0)
   found.map(row => (row.0.1, row.1))
 }

@@ -122,13 +122,15 @@ pub data Totals is Json {
   idle_car_minutes: Minutes,
 }
 
+pub spec fn Totals.shows(self, tally: Tally) -> Bool {
+  (@requests, @served, @abandoned, @open)
+      == (tally.requests, tally.served, tally.abandoned, tally.open)
+    and @trips == @served + @abandoned + @open
+    and @idle_car_minutes.units == tally.idle.micros() / 6_000_000
+}
+
 pub fn Tally.totals(self) -> Totals {
-  claim (result.requests, result.served, result.abandoned, result.open)
-    == (@requests, @served, @abandoned, @open)
-  claim result.trips == @served + @abandoned + @open
-  claim if @idle >= 0s {
-    result.idle_car_minutes.units == @idle.micros() * 10 / (1m).micros()
-  }
+  claim result.shows(self)
 
   Totals {
     requests: @requests,

@@ -1,0 +1,123 @@
+// Says just what analysts are told, and proves that it doesn't depend on what's withheld. None of
+// this runs.
+part of analyst_routes
+
+import error
+
+// The stored trips that started in this district and hour.
+spec fn trips_there(state: State, hour: Moment, district: District) -> [TripRow] {
+  disclosure.trips_of(district, state.trips.entries().filter(row => hour <= row.0.0 < hour + 1h))
+}
+
+spec fn idle_there(state: State, hour: Moment, district: District) -> [(Cell, Duration)] {
+  disclosure.idle_of(
+    district,
+    rows.saved_idle(state, hour)
+      + rows.saved_idle(state, hour + 15m)
+      + rows.saved_idle(state, hour + 30m)
+      + rows.saved_idle(state, hour + 45m),
+  )
+}
+
+spec fn is_crowded(state: State, hour: Moment, district: District) -> Bool {
+  disclosure.different_riders(trips_there(state, hour, district)) >= 10
+}
+
+// This fixes every field of a row, given its hour and its district.
+spec fn DistrictTotals.is_right(self, state: State, now: Moment) -> Bool {
+  district = District { middle: @district }
+  (started, totals) = (trips_there(state, @from, district), @totals.value)
+  is_crowded(state, @from, district)
+    and @to == @from + 1h
+    and identical(@center, @district.center())
+    and totals.requests == started.sum(row => share(row.1, :requests, now))
+    and totals.served == started.sum(row => share(row.1, :served, now))
+    and totals.abandoned == started.sum(row => share(row.1, :abandoned, now))
+    and totals.open == started.sum(row => share(row.1, :open, now))
+    and totals.trips == totals.served + totals.abandoned + totals.open
+    and totals.idle_car_minutes.units
+      == disclosure.total_idle(idle_there(state, @from, district)) / 6s
+}
+
+spec fn comes_before(a: DistrictTotals, b: DistrictTotals) -> Bool {
+  (a.from, a.district.q, a.district.r) < (b.from, b.district.q, b.district.r)
+}
+
+// Whether there's a row for each crowded district in these hours, in order, and nothing else.
+spec fn lists_just(found: [DistrictTotals], state: State, hours: [Moment], now: Moment) -> Bool {
+  found.strictly_sorted(comes_before)
+    and (every row in found { hours.has(row.from) and row.is_right(state, now) })
+    and every hour in hours {
+      every district: District {
+        if is_crowded(state, hour, district) {
+          any row in found { row.from == hour and row.district == district.middle }
+        }
+      }
+    }
+}
+
+// Whether two states have the same trips and idle time wherever either may be shown. They can
+// differ in any way in the other districts and hours, and in their bookings and cars.
+spec fn agree_where_shown(a: State, b: State, now: Moment) -> Bool {
+  every hour: Moment {
+    every district: District {
+      if hour.micros() % (1h).micros() == 0
+          and now - hour >= 3h
+          and (is_crowded(a, hour, district) or is_crowded(b, hour, district)) {
+        trips_there(a, hour, district) == trips_there(b, hour, district)
+          and idle_there(a, hour, district) == idle_there(b, hour, district)
+      }
+    }
+  }
+}
+
+type Outcome = replied(TotalsReport) | refused(error.Error)
+
+fn outcome_of(state: State, period: Period, now: Moment) -> Outcome {
+  :replied(totals_report(state, period, now) catch refusal { return :refused(refusal) })
+}
+
+// Two such states give an analyst the same reply, or the same refusal, for any period.
+pub fn withheld_rows_change_no_reply(
+  a: State,
+  b: State,
+  period: Period,
+  now: Moment,
+) -> ProofOnly<Bool> fails nothing {
+  claim result
+
+  (first, second) = (outcome_of(a, period, now), outcome_of(b, period, now))
+  proof_only(if now >= Moment.epoch() and agree_where_shown(a, b, now) { identical(first, second) })
+}
+
+proof fn lists_agree(
+  x: [DistrictTotals],
+  y: [DistrictTotals],
+  a: State,
+  b: State,
+  hours: [Moment],
+  now: Moment,
+) {
+  about lists_just(x, a, hours, now), lists_just(y, b, hours, now)
+
+  require lists_just(x, a, hours, now), lists_just(y, b, hours, now), agree_where_shown(a, b, now)
+  require every hour in hours { hour.micros() % (1h).micros() == 0 and now - hour >= 3h }
+
+  claim identical(x, y)
+
+  prove every row in x {
+    any other in y { identical(row, other) }
+  } by {
+    prove is_crowded(b, row.from, District { middle: row.district })
+    prove row.is_right(b, now)
+  }
+
+  prove every row in y {
+    any other in x { identical(row, other) }
+  } by {
+    prove is_crowded(a, row.from, District { middle: row.district })
+    prove row.is_right(a, now)
+  }
+
+  same_members_sorted(x, y, comes_before)
+}
