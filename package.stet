@@ -8,3 +8,5 @@ limits src/main.stet
   may edit ($DATA or data) including $MORE_DATA
   // No other route can borrow the planners' reports.
   only src/main may use src/planner_routes.stet
+  // Otherwise a route could opt out of the proofs of `State.rules`.
+  nobody may use saved_state.Tx.skip_proof

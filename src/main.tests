@@ -6,6 +6,7 @@ import time
 import server/access_test { Customer }
 import server/request_search
 import server/scenarios { Reply, TestClient, anonymous, as_user, kill, start, wait }
+import server/two_worlds
 import ./model { Day, Ride, Sighting, Spot }
 
 with scenarios
@@ -283,6 +284,16 @@ test "each route is open only to its own kind of caller" {
   })
 }
 
+test "a token that's listed for an analyst gives no more if it's also listed for a planner" {
+  both = listed(["analyst"])
+  settings: List<Text> = ["PLANNER_TOKENS={both}", "APP_TOKENS={both}", "ANALYST_TOKENS={both}"]
+  scenarios.run(main, settings: settings, () => {
+    expect report("analyst", "/totals").status() == 200
+    expect report("analyst", "/cells").status() == 403
+    expect ask("analyst", "1", "ann", 0).status() == 403
+  })
+}
+
 test "apps and cars that post at the same moment are each counted once" {
   with_server(() => {
     _ = drive("1", 0, "idle")
@@ -480,4 +491,90 @@ test "in any order and with repeats, every report agrees with the model's" (
 ) {
   set_time_limit(120s)
   with_server(() => expect_reports_of(groups, shifts))
+}
+
+// Whether analysts get nothing of this spot at this minute, even if each of these rides is a trip.
+fn is_withheld(rides: [Ride], spot: Spot, minute: Int) -> Bool {
+  there =
+    rides.filter(ride => ride.spot.district == spot.district and ride.asked / 60 == minute / 60)
+  minute >= 420 or Set.of(there.map(ride => ride.rider)).size < 10
+}
+
+// Gives these rides riders of their own. A rider's requests join across districts and hours.
+fn named(prefix: Str, rides: [Ride]) -> List<Ride> {
+  rides.map(ride => Ride { ..ride, id: "{prefix} {ride.id}", rider: "{prefix} {ride.rider}" })
+}
+
+fn post_ride(ride: Ride) {
+  expect ask(ride.app, ride.id, ride.rider, ride.asked, ride.spot.place()).status() == 204
+  if ride.canceled is some(minute) { expect cancel(ride.app, ride.id, minute).status() == 204 }
+  if ride.picked_up is some(minute) { expect pick_up(ride.app, ride.id, minute).status() == 204 }
+}
+
+// What's posted in the open, and what happens only where analysts get nothing.
+data SplitDay { public: List<Ride>, hidden: List<Ride>, hidden_sightings: List<Sighting> }
+
+// Besides what's passed, one district is always shown, and its neighbor is one rider short.
+fn split_day(known: [Group], secret: [Group], shifts: [Shift]) -> SplitDay {
+  crowd = Group {
+    crowd: :ten,
+    skips_first_rider: false,
+    is_red: true,
+    spot: :marina,
+    when: When { is_early: true, step: 0 },
+    canceled_after: 1,
+    picked_up_after: none,
+  }
+
+  neighbors = Group { ..crowd, crowd: :nine, spot: :gardens }
+  too_recent = Group { ..crowd, when: When { is_early: false, step: 0 } }
+  public = named("crowd", rides_of([crowd])) + rides_of(known)
+  var hidden = named("recent", rides_of([too_recent]))
+  for ride in named("hidden", rides_of([neighbors] + secret)) {
+    if is_withheld(public + hidden + [ride], ride.spot, ride.asked) { hidden.push(ride) }
+  }
+
+  // An idle report can reach into the next hour.
+  hidden_sightings = (waiting_beside(neighbors) + sightings_of(shifts)).filter(seen => {
+    [0, 4].all(later => is_withheld(public + hidden, seen.spot, seen.minute + later))
+  })
+
+  SplitDay { public, hidden, hidden_sightings }
+}
+
+fn SplitDay.post_hidden(self) -> Reply {
+  for seen in @hidden_sightings { expect post_sighting(seen).status() is 204 | 409 }
+  for ride in @hidden { post_ride(ride) }
+  report("planner", "/cells")
+}
+
+test "what happens in withheld districts and unpublished hours changes no total" (
+  known: Groups,
+  secret: Groups,
+  shifts: Shifts,
+) {
+  set_time_limit(120s)
+  day = split_day(known.first_items(3), secret, shifts)
+  with_server(() => {
+    for ride in day.public { post_ride(ride) }
+    before = report("analyst", "/totals")
+    expect before.int_at("districts.size") >= 1
+    _ = day.post_hidden()
+    expect report("analyst", "/totals").body == before.body
+  })
+}
+
+// This one also compares headers, refusals and every other route. It's too slow for drawn days.
+test "no route lets an analyst tell what was withheld" {
+  set_time_limit(120s)
+  day = split_day([], [], [])
+  two_worlds.run(with_server, worlds => {
+    for ride in day.public { post_ride(ride) }
+    outsiders = [client("analyst"), anonymous()]
+    _ = worlds.secretly(owner: client("planner"), outsiders: outsiders, () => day.post_hidden())
+    for (from, to) in [(0, 1440), (300, 360), (360, 420), (420, 480), (315, 330)] {
+      query = "from={at(from)}&to={at(to)}"
+      worlds.also_get(["/cells?{query}", "/shortages?{query}", "/totals?{query}"])
+    }
+  })
 }
