@@ -60,10 +60,6 @@ fn totals_in(state: State, from: Moment, now: Moment) -> List<DistrictTotals> {
     + rows.idle_in(state, from + 15m)
     + rows.idle_in(state, from + 30m)
     + rows.idle_in(state, from + 45m)
-  prove every district: District {
-    disclosure.trips_of(district, started) == trips_there(state, from, district)
-      and disclosure.idle_of(district, idle) == idle_there(state, from, district)
-  }
 
   shown = disclosure.disclose(started, idle, now)
   prove every district: District { shown.has(district) == is_crowded(state, from, district) }

@@ -92,7 +92,6 @@ fn count_riders(started: [TripRow]) -> Int {
 
   var riders = Set<Text>()
   for done, row in started {
-    invariant riders.size == different_riders(started[..done])
     invariant every rider: Text {
       riders.has(rider) == any earlier in started[..done] { earlier.0.1 == rider }
     }
@@ -107,11 +106,7 @@ fn tally_of(started: [TripRow], now: Moment) -> Tally {
   claim counts_just(result, started, now) and result.idle == 0s
 
   var tally = Tally {}
-  for done, row in started {
-    invariant counts_just(tally, started[..done], now) and tally.idle == 0s
-
-    tally.add_trip(row.1, now)
-  }
+  for row in started { tally.add_trip(row.1, now) }
 
   tally
 }

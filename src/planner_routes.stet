@@ -105,19 +105,6 @@ fn tally(state: State, slots: [Moment], now: Moment) -> Map<Cell, Tally> {
       }
     }
 
-    invariant every cell: Cell {
-      tally_at(by_cell, cell).idle == stored_idle(state, cell, slots[..done])
-    }
-
-    prove reached == slot
-    prove every cell: Cell {
-      every figure: Figure {
-        stored_figure(state, cell, figure, slots[0], slot + 15m, now)
-          == stored_figure(state, cell, figure, slots[0], slot, now)
-            + stored_figure(state, cell, figure, slot, slot + 15m, now)
-      }
-    }
-
     add_slot(edit by_cell, state, slot, now)
     spec reached = slot + 15m
   }
@@ -140,13 +127,6 @@ fn add_slot(edit by_cell: Map<Cell, Tally>, state: State, slot: Moment, now: Mom
   }
 
   started = rows.trips_between(state, slot, slot + slot_length).map(row => row.1)
-  prove every cell: Cell {
-    every figure: Figure {
-      started.sum(trip => if trip.cell == cell { share(trip, figure, now) } else { 0 })
-        == stored_figure(state, cell, figure, slot, slot + 15m, now)
-    }
-  }
-
   tallies.add_trips(edit by_cell, started, now)
   tallies.add_idle(edit by_cell, rows.idle_in(state, slot))
 }

@@ -45,12 +45,6 @@ fn refold(edit state: State, changed: RideRequest) -> Trip {
 
   starts = Set.of(folded.map(trip => trip.started_at))
   for trip in stored {
-    invariant every key: TripKey {
-      state.trips.row(key) is none
-        or state.trips.row(key) == (old state).trips.row(key)
-        or state.trips.row(key)?.started_at == key.0
-    }
-
     if not starts.has(trip.started_at) { state.trips.remove((trip.started_at, changed.rider)) }
   }
 

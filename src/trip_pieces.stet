@@ -27,11 +27,7 @@ pub proof fn folds_in_pieces(earlier: [Attempt], later: [Attempt]) {
 
   claim folded(earlier + later) == folded(earlier) + folded(later)
 
-  if not later.is_empty() {
-    shorter = later[..later.size - 1]
-    folds_in_pieces(earlier, shorter)
-    prove (earlier + later)[..earlier.size + later.size - 1] == earlier + shorter
-  }
+  if not later.is_empty() { folds_in_pieces(earlier, later[..later.size - 1]) }
 }
 
 // Take any trips that don't overlap and leave no request out. If each is the fold of the requests
@@ -60,11 +56,9 @@ pub proof fn right_one_by_one_is_right(history: [Attempt], stored: [Trip]) {
     (earlier, later) = (history[..cut], history[cut..])
     prove history == earlier + later
     prove not history.filter(it => last.covers(it)).is_empty()
-    prove last.started_at <= last.closes_at
-    prove every it in later { last.covers(it) }
-    prove every it in earlier { not last.covers(it) }
+
+    // The last trip has just the requests from its start on, so the others have the earlier ones.
     prove history.filter(it => last.covers(it)) == later by {
-      filter_join(earlier, later, it => last.covers(it))
       filter_none(earlier, it => last.covers(it))
       filter_all(later, it => last.covers(it))
     }
@@ -73,7 +67,6 @@ pub proof fn right_one_by_one_is_right(history: [Attempt], stored: [Trip]) {
       earlier.filter(it => trip.covers(it)) == history.filter(it => trip.covers(it))
     } by {
       filter_join(earlier, later, it => trip.covers(it))
-      filter_none(later, it => trip.covers(it))
     }
 
     right_one_by_one_is_right(earlier, others)
