@@ -89,7 +89,30 @@ const offsets_in_district: [(Int, Int); 19] = [
 
 pub fn Cell.district(self) -> District {
   claim @steps_to(result.middle) <= 2
+  claim (result.middle.q + 12 * result.middle.r).floor_mod(19) == 0
 
   (dq, dr) = offsets_in_district[(@q + 12 * @r).floor_mod(19)]
   District { middle: Cell { q: @q - dq, r: @r - dr } }
+}
+
+// No two middles are within two steps of one cell. So a district is always whole, and an analyst's
+// totals are never for just a few cells.
+pub proof fn districts_are_whole(cell: Cell, other: Cell) {
+  claim if cell.district() returns first and other.district() returns second {
+    (dq, dr) = (first.middle.q - other.q, first.middle.r - other.r)
+    if -2 <= dq <= 2 and -2 <= dr <= 2 and -2 <= dq + dr <= 2 { first == second }
+  }
+
+  if cell.district() returns first and other.district() returns second {
+    middles_are_apart(first.middle.q - second.middle.q, first.middle.r - second.middle.r)
+  }
+}
+
+proof fn middles_are_apart(dq: Int, dr: Int) {
+  claim if -4 <= dq <= 4
+      and -4 <= dr <= 4
+      and -4 <= dq + dr <= 4
+      and (dq + 12 * dr).floor_mod(19) == 0 {
+    dq == 0 and dr == 0
+  }
 }
