@@ -7,6 +7,8 @@ SPEC.md is a brief, so these were decided without the owner.
 - **How is a rider known across apps?** By the `rider` that the apps send. Apps that agree on a pseudonym get their retries joined, and apps that don't have to keep their ids apart, as by a prefix.
 - **How do we know that cars declined?** Nobody posts a refusal, so it's inferred from cars that stood idle where and when riders gave up.
 - **How few riders are too few, and how coarse is coarse?** Fewer than 10 different riders, in a district of 19 cells, in one hour. A threshold doesn't hide everything: an event that's posted after its hour was published still changes the totals, so an analyst who compares two replies can see one nameless trip in that district.
+- **May a withheld request move a shown total?** It does, since a trip is counted where and when it started. A retry or a pickup in a withheld district, or in an hour that isn't published, counts in the shown district where its trip began. And a first request in a withheld district takes its whole trip out of the shown one where the rider tried again.
+- **Should a trip's limit give way to a pickup?** It doesn't. A trip's 1,001st request is refused, so a pickup for it counts for nothing, and that trip can be counted as abandoned. This is an exception to rule 3, and which request is refused depends on the order of arrival, despite rule 4. The app is told, by a 409.
 - **How long is data kept, and can a mistake be corrected?** It's kept for good, and nothing that's posted can be withdrawn. Apps' times are trusted, so a cancellation or a pickup that's dated hours after its request joins all of the rider's requests in between.
 - **Is a car on two platforms one car?** Not here: each fleet has its own car ids, so its idle time counts for both.
 
