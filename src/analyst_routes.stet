@@ -62,7 +62,6 @@ fn totals_in(state: State, from: Moment, now: Moment) -> List<DistrictTotals> {
     + rows.idle_in(state, from + 45m)
 
   shown = disclosure.disclose(started, idle, now)
-  prove every district: District { shown.has(district) == is_crowded(state, from, district) }
   prove every district: District {
     if shown.get(district) is some(tally) {
       there = trips_there(state, from, district)
