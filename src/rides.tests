@@ -27,6 +27,35 @@ test "late news joins trips, moves their start and splits them" {
   expect summary(state) == [(5, 2), (60, 2)]
 }
 
+// Saves these requests, earliest first, and folds them just once, since that's much faster.
+fn with_history(history: [Booking]) -> State {
+  var state = State {}
+  for i, booking in history { state.bookings.put(("red", "earlier {i}"), booking) }
+  if history.first()?.request is some(first) {
+    for trip in trips.fold(history.map(attempt_of)) {
+      state.trips.put((trip.started_at, first.rider), trip)
+    }
+  }
+
+  state
+}
+
+fn ann_asked(at: Moment) -> Booking {
+  Booking { request: RideRequest { rider: "ann", at, cell: Cell { q: 0, r: 0 } } }
+}
+
+// Each trip's requests and pickups.
+fn counts(state: State) -> List<(Int, Int)> {
+  state.trips.all().values().map(trip => (trip.requests, trip.pickups))
+}
+
+test "a rider whose app has retried every 2 seconds is served by the car that another app sends" {
+  var state = with_history(List.filled_by(1_000, i => ann_asked(minute(0) + i * 2s)))
+  _ = record(edit state, ("blue", "1"), requested("ann", 35))
+  _ = record(edit state, ("blue", "1"), :picked_up(minute(40)))
+  expect counts(state) == [(1_001, 1)]
+}
+
 test "a trip at its limit takes no more requests, but is still served" {
   var state = State {}
   for id in 0..max_requests_per_trip {
