@@ -26,6 +26,11 @@ pub fn record(edit state: State, key: BookingKey, event: Event) -> Booking {
     event is :requested(request) and (old state).bookings.row(key)?.request != request
   }
 
+  // Nor is a new request, unless its trip has had more cars than a person could take.
+  claim if fails and (old state).bookings.row(key)?.request is none {
+    last refold returned trip and trip.pickups > 100
+  }
+
   known = state.bookings.get(key) else Booking {}
   booking = known.with_event(event) else fail Refusal.id_reused
   if booking == known { return booking }

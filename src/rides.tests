@@ -99,3 +99,33 @@ test "in whatever order events arrive, the trips are the fold of each whole hist
     }
   }
 }
+
+// The retries come all at once, or up to 24 seconds apart.
+type Hundreds = Int where 0 <= it <= 30
+type FewStories = List<Story> where it.size <= 6
+
+test "however often a rider has retried, all that they do next is counted" (
+  retries: Hundreds,
+  seconds_apart: Step,
+  stories: FewStories,
+) {
+  var sent = List.filled_by(retries * 100, i => ann_asked(minute(0) + i * seconds_apart * 1s))
+  var state = with_history(sent)
+  for id, story in stories {
+    at = minute(story.at * 10)
+    sent.push(Booking {
+      ..ann_asked(at),
+      canceled_at: story.canceled_after.map(n => at + n * 5m),
+      picked_up_at: story.picked_up_after.map(n => at + n * 4m),
+    })
+
+    var events: List<Event> = [requested("ann", story.at * 10)]
+    if story.canceled_after is some(n) { events.push(:canceled(at + n * 5m)) }
+    if story.picked_up_after is some(n) { events.push(:picked_up(at + n * 4m)) }
+    while not events.is_empty() {
+      post(edit state, id, events.swap_remove(Sim.below(events.size)))
+    }
+  }
+
+  expect state.trips.all().values() == trips.fold(sent.map(attempt_of).sorted_by(it => it.at))
+}
