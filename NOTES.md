@@ -8,7 +8,7 @@ SPEC.md is a brief, so these were decided without the owner.
 - **How do we know that cars declined?** Nobody posts a refusal, so it's inferred from cars that stood idle where and when riders gave up.
 - **How few riders are too few, and how coarse is coarse?** Fewer than 10 different riders, in a district of 19 cells, in one hour. A threshold doesn't hide everything: an event that's posted after its hour was published still changes the totals, so an analyst who compares two replies can see one nameless trip in that district.
 - **May a withheld request move a shown total?** It does, since a trip is counted where and when it started. A retry or a pickup in a withheld district, or in an hour that isn't published, counts in the shown district where its trip began. And a first request in a withheld district takes its whole trip out of the shown one where the rider tried again.
-- **Should a trip's limit give way to a pickup?** It doesn't. A trip's 1,001st request is refused, so a pickup for it counts for nothing, and that trip can be counted as abandoned. This is an exception to rule 3, and which request is refused depends on the order of arrival, despite rule 4. The app is told, by a 409.
+- **Should anything stop an id that never stops asking?** Only if it keeps getting cars, as when an app gives all of its guests one id. Rules 1 to 4 don't cover such an id, and an app that sets out to reach that limit can learn how many requests other apps posted for the rider. A trip with no cars has no limit, since any would break rule 3, and each post to it holds up the others by about 2 ms for each 1,000 of its requests. So a monitor or a load test shouldn't keep using one `rider`.
 - **How long is data kept, and can a mistake be corrected?** It's kept for good, and nothing that's posted can be withdrawn. Apps' times are trusted, so a cancellation or a pickup that's dated hours after its request joins all of the rider's requests in between.
 - **Is a car on two platforms one car?** Not here: each fleet has its own car ids, so its idle time counts for both.
 
@@ -29,7 +29,7 @@ SPEC.md is a brief, so these were decided without the owner.
 - A pickup overrules a cancellation. Of two cancellations or two pickups of one request, the later counts. One that's dated before its request counts as coming at once.
 - Two pickups in one trip, as when a family books two cars, are one served trip.
 - Of a rider's requests at the same instant, the first is the one whose app's name, and then id, sorts first.
-- A trip takes at most 1,000 requests, and another gets 409 `trip_too_long`. Cancellations and pickups aren't limited.
+- A request gets 409 `trip_too_long` if its trip would have over 1,000 requests and also over 100 pickups. Cancellations and pickups aren't limited.
 - A car's report that's no later than its latest gets 409 `out_of_order`, unless it repeats that one.
 - A retry counts in `requests` at its trip's place and time, and not its own.
 - Idle minutes are rounded down to a tenth. Cells with no trips and no idle time aren't listed.

@@ -32,8 +32,8 @@ fn post_pickup(app: App, request: Request, ending: Ending) -> Response {
   save(app, request, ending.request, :picked_up(ending.at))
 }
 
-// Responds with 202 if the event has to wait for its request. No response says anything about the
-// trip, which other apps' requests may be part of.
+// Responds with 202 if the event has to wait for its request. Other apps' requests may be part of
+// the trip, so no response says anything about it, except that it's too long.
 fn save(app: App, request: Request, id: Str, event: Event) -> Response {
   database.write(request, app.caller, (state, tx) => {
     inputs.check_time(event.time(), tx.now)
@@ -49,6 +49,6 @@ fn conflict_for(refusal: rides.Refusal) -> error.Error {
   match refusal {
     :id_reused => error.conflict("That id belongs to a different request.", code: "id_reused")
     :trip_too_long =>
-      error.conflict("That rider's trip has too many requests.", code: "trip_too_long")
+      error.conflict("That trip is too long to be one rider's.", code: "trip_too_long")
   }
 }

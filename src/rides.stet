@@ -3,9 +3,10 @@ import ./bookings { Booking, Event, RideRequest }
 import ./state { BookingKey, State, TripKey }
 import ./trips { Attempt, Trip }
 
-// Each event folds its trip again while other writers wait. No person comes near this, but an app
-// that gave all of its guests one id would.
-pub const max_requests_per_trip = 1_000
+// Each event folds its trip again while other writers wait, and an app that gave all of its guests
+// one id would make a trip that never ends. One person may retry any number of times, so it's the
+// pickups that tell the two apart.
+fn is_too_long(trip: Trip) -> Bool { trip.requests > 1_000 and trip.pickups > 100 }
 
 pub type Refusal = id_reused | trip_too_long
 
@@ -38,7 +39,7 @@ pub fn record(edit state: State, key: BookingKey, event: Event) -> Booking {
   state.bookings.put(key, booking)
   request = booking.request else return booking
   trip = refold(edit state, request)
-  if known.request is none and trip.requests > max_requests_per_trip { fail Refusal.trip_too_long }
+  if known.request is none and is_too_long(trip) { fail Refusal.trip_too_long }
   booking
 }
 

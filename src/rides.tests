@@ -56,20 +56,28 @@ test "a rider whose app has retried every 2 seconds is served by the car that an
   expect counts(state) == [(1_001, 1)]
 }
 
-test "a trip at its limit takes no more requests, but is still served" {
-  var state = State {}
-  for id in 0..max_requests_per_trip {
-    state.bookings.put(
-      ("red", "{id}"),
-      Booking {}.with_event(requested("ann", id)) else panic("new"),
-    )
-  }
+// One trip with a request each minute, of which the last few were picked up.
+fn shared_id(requests: Int, pickups: Int) -> State {
+  with_history(List.filled_by(requests, i => Booking {
+    ..ann_asked(minute(i)),
+    picked_up_at: if i >= requests - pickups { minute(i + 1) } else { none },
+  }))
+}
 
-  post(edit state, 0, :canceled(minute(1)))
+test "a trip that's too long to be one person's takes no more requests, but takes their endings" {
+  var state = shared_id(1_000, pickups: 101)
   var refused = copy state
-  expect post(edit refused, -1, requested("ann", 7)) fails Refusal.trip_too_long
-  post(edit state, 999, :picked_up(minute(1000)))
-  expect state.trips.all().values().map(trip => (trip.requests, trip.pickups)) == [(1000, 1)]
+  expect post(edit refused, 1, requested("ann", 7)) fails Refusal.trip_too_long
+  _ = record(edit state, ("red", "earlier 0"), :canceled(minute(1)))
+  _ = record(edit state, ("red", "earlier 898"), :picked_up(minute(900)))
+  expect counts(state) == [(1_000, 102)]
+}
+
+test "it takes both the requests and the pickups to make a trip too long" {
+  (requests, pickups) = each((999, 101), (1_000, 100))
+  var state = shared_id(requests, pickups)
+  post(edit state, 1, requested("ann", 7))
+  expect counts(state) == [(requests + 1, pickups)]
 }
 
 // Times are in steps of 10 minutes, so that ties and exact deadlines are common.

@@ -106,15 +106,17 @@ def send_share(worker):
     return sent
 
 
-def send_longest_trip():
-    """The most requests that a trip may have, with the longest names, and the latest first."""
+def send_long_trip():
+    """A retry each second, with the longest names and the latest first, and then too many cars."""
     connection = connect()
     fields = {"rider": "r" * 128, "lat": 90, "lon": -180}
-    for second in reversed(range(1000)):
+    for second in reversed(range(2000)):
         post(connection, "app", "/requests", second, request=f"{second:0128}", **fields)
-    post(connection, "app", "/requests", 1000, expected=409, request="one too many", **fields)
-    post(connection, "app", "/pickups", 1000, request=f"{500:0128}")
-    return collections.Counter(requests=1000, trips=1, served=1)
+    for second in range(101):
+        post(connection, "app", "/pickups", 2000, request=f"{second:0128}")
+    post(connection, "app", "/requests", 2000, expected=409, request="one too many", **fields)
+    post(connection, "app", "/pickups", 2000, request=f"{500:0128}")
+    return collections.Counter(requests=2000, trips=1, served=1)
 
 
 def check_reports(sent):
@@ -137,7 +139,7 @@ def main():
         with multiprocessing.Pool(WORKERS) as pool:
             sent = sum(pool.map(send_share, range(WORKERS)), collections.Counter())
         print(f"posted {dict(sent)} in {time.monotonic() - began:.1f} s")
-        sent += send_longest_trip()
+        sent += send_long_trip()
 
         server.kill()
         server.wait()
