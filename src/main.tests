@@ -225,6 +225,21 @@ test "shortage areas are listed through the day, each with its cause" {
   })
 }
 
+test "a car that takes a fare the moment it's free isn't idle, and hasn't declined" {
+  with_server(() => {
+    strand(3, "office", 1)
+    for car in ["1", "2"] {
+      _ = drive(car, 0, "idle")
+      _ = drive(car, 0, "busy")
+      _ = drive(car, 0, "idle")  // This is a retry of the first.
+      _ = drive(car, 20, "idle")
+    }
+
+    expect idle_minutes(0, 15) == ["0.0"]
+    expect report("planner", "/shortages").text_at("areas.0.cause") == "lacking_cars"
+  })
+}
+
 test "one rider's six requests aren't a shortage" {
   with_server(() => {
     for i in 0..6 { _ = ask("red", "{i}", "ann", i) }
