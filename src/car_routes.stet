@@ -36,6 +36,12 @@ fn record(edit state: State, car: CarKey, report: Report) {
     == ((old state).cars.row(car) is some(last) and report.at <= last.at and report != last)
   claim if succeeds { state.cars.row(car) == report }
 
+  // The harm: a car that has said it isn't free goes on earning idle time. Whether or not its
+  // report is refused, only a later one can have left it idle.
+  claim if report.availability is not :idle {
+    state.cars.row(car) is some(saved) and (saved.availability is not :idle or saved.at > report.at)
+  }
+
   if state.cars.get(car) is some(latest) {
     if report == latest { return }
     if report.at <= latest.at {
