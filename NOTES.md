@@ -30,7 +30,7 @@ SPEC.md is a brief, so these were decided without the owner.
 - Two pickups in one trip, as when a family books two cars, are one served trip.
 - Of a rider's requests at the same instant, the first is the one whose app's name, and then id, sorts first.
 - A request gets 409 `trip_too_long` if its trip would have over 1,000 requests and also over 100 pickups. Cancellations and pickups aren't limited.
-- A car's report that's no later than its latest gets 409 `out_of_order`, unless it repeats that one.
+- A car's report that's no later than its latest gets 409 `out_of_order`, unless it repeats that one, or says that a car which was idle at that same instant is busy or offline.
 - A retry counts in `requests` at its trip's place and time, and not its own.
 - Idle minutes are rounded down to a tenth. Cells with no trips and no idle time aren't listed.
 - Open trips aren't unmet, so a shortage shows 30 to 60 minutes after its riders' last tries.

@@ -33,8 +33,11 @@ fn post_position(fleet: Fleet, request: Request, position: Position) -> Response
 fn record(edit state: State, car: CarKey, report: Report) {
   // The rules on saved data would also hold if reports were refused or dropped.
   claim fails
-    == ((old state).cars.row(car) is some(last) and report.at <= last.at and report != last)
+    == ((old state).cars.row(car) is some(last) and not report.comes_after(last) and report != last)
   claim if succeeds { state.cars.row(car) == report }
+  claim if fails {
+    (old state).cars.row(car) is some(last) and report.at <= last.at
+  }
 
   // The harm: a car that has said it isn't free goes on earning idle time. Whether or not its
   // report is refused, only a later one can have left it idle.
@@ -44,7 +47,7 @@ fn record(edit state: State, car: CarKey, report: Report) {
 
   if state.cars.get(car) is some(latest) {
     if report == latest { return }
-    if report.at <= latest.at {
+    if not report.comes_after(latest) {
       fail error.conflict("That car has already reported for that time.", code: "out_of_order")
     }
 

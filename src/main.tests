@@ -189,7 +189,7 @@ test "a repeated or late report adds no idle time" {
   with_server(() => {
     for minute in [0, 0, 4, 4] { expect drive("1", minute, "idle").status() == 204 }
     expect drive("1", 2, "idle").text_at("error") == "out_of_order"
-    expect drive("1", 4, "busy").status() == 409
+    expect drive("1", 4, "idle", airport).status() == 409
     expect drive("1", 5, "parked").status() == 400
     expect drive("2", -31_000_000, "idle").text_at("error") == "too_old"
     expect drive("1", 543, "idle").text_at("error") == "in_future"

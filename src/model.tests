@@ -56,7 +56,9 @@ fn deadline(trip: [Ride]) -> Int {
 pub fn Day.hear(edit self, sighting: Sighting) -> Int {
   if @sightings.last_where(it => it.car == sighting.car) is some(latest) {
     if sighting == latest { return 204 }
-    if sighting.minute <= latest.minute { return 409 }
+    if sighting.minute < latest.minute { return 409 }
+    stops_being_idle = latest.availability == "idle" and sighting.availability != "idle"
+    if sighting.minute == latest.minute and not stops_being_idle { return 409 }
   }
 
   @sightings.push(sighting)

@@ -88,10 +88,13 @@ pub State is saved_state.Stored {
     are_folded = trip_rules.all_match_their_requests(before, after)
     tx.guard_rule("a trip is the fold of its requests", are_folded)
 
-    // Otherwise a car's minutes could be counted a second time.
+    // Otherwise a car's minutes could be counted a second time. An idle report may also be ended at
+    // its own time, before it has earned any.
     only_forward = after.cars.all_changes(before.cars, (_, old_report, new_report) => {
       was = old_report else return true
-      new_report is some(report) and report.at > was.at
+      report = new_report else return false
+      is_ended = was.availability is :idle and report.availability is not :idle
+      report.at > was.at or (report.at == was.at and is_ended)
     })
 
     kept_only_forward = tx.keeps_rule("a car's reports only move forward in time", only_forward)

@@ -168,6 +168,16 @@ test "a car's reports only move forward in time" {
   expect broken_by(before, state => state.cars.remove(car)) == rule
 }
 
+test "a report can be replaced at its own time only to end it being idle" {
+  car: CarKey = ("taxis", "1")
+  (was, next) = (each(Availability.all), each(Availability.all))
+  var before = State {}
+  before.cars.put(car, Report { at: minute(1), cell: here, availability: was })
+  replacement = Report { at: minute(1), cell: there, availability: next }
+  expect is_allowed(before, state => state.cars.put(car, replacement))
+    == ((was, next) is (:idle, :busy) | (:idle, :offline))
+}
+
 // The rule that's broken if a car that reported here at minute 13 reports again at minute 17, and
 // these minutes are saved as the idle time of their slots and cells. Slot 0 had 10 minutes here.
 fn broken_by_idle(availability: Availability, totals: [(Int, Cell, Int)]) -> Text {
