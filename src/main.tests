@@ -299,6 +299,29 @@ test "each route is open only to its own kind of caller" {
   })
 }
 
+test "a pickup counts even if it has the same idempotency key as its request" {
+  with_server(() => {
+    red = client("red").with_header("idempotency-key", "ride-1")
+    body = json.object().put("request", "1").put("at", at(0)).put("rider", "ann")
+    expect red.post("/requests", body.put("lat", 1.284).put("lon", 103.851).finish()).status()
+      == 204
+    _ = red.post("/pickups", json.object().put("request", "1").put("at", at(5)).finish())
+    expect outcomes(report("planner", "/cells"), "cells.0") == (1, 0, 0)
+  })
+}
+
+test "an app and a fleet with one name don't use up each other's idempotency keys" {
+  settings: List<Text> = ["APP_TOKENS=red:{token_of("app")}", "FLEET_TOKENS=red:{token_of("cars")}"]
+  scenarios.run(main, settings: settings, () => {
+    (app, cars) = (client("app"), client("cars"))
+    position = json.object().put("car", "1").put("at", at(0)).put("availability", "idle")
+    body = position.put("lat", 1.284).put("lon", 103.851).finish()
+    expect cars.with_header("idempotency-key", "1").post("/positions", body).status() == 204
+    pickup = json.object().put("request", "1").put("at", at(5)).finish()
+    expect app.with_header("idempotency-key", "1").post("/pickups", pickup).status() == 202
+  })
+}
+
 test "a token that's listed for an analyst gives no more if it's also listed for a planner" {
   both = listed(["analyst"])
   settings: List<Text> = ["PLANNER_TOKENS={both}", "APP_TOKENS={both}", "ANALYST_TOKENS={both}"]
