@@ -4,6 +4,7 @@ import settings
 import server/auth
 import server/config
 import server/http { SignedIn }
+import server/rules
 import server/verbs { NoDatabase }
 
 // The roles aren't ranks: none of them includes another.
@@ -39,6 +40,12 @@ pub fn Callers.sign_in(self, request: http.SignInRequest) -> auth.SignIn<Text> {
 
 fn check_role(caller: SignedIn<Text>, allowed: [Role]) {
   if not allowed.any(role => Int(role) == caller.role) { fail error.forbidden() }
+}
+
+// Who a post is saved for. A post's own ids make it safe to repeat, so an Idempotency-Key header
+// adds nothing, and one that had been used before would get the post refused.
+pub fn author(caller: SignedIn<Text>) -> rules.Actor<Text> {
+  rules.caller(caller).ignore_idempotency_key()
 }
 
 // A ride-hailing app, which posts what its riders do.

@@ -35,7 +35,7 @@ fn post_pickup(app: App, request: Request, ending: Ending) -> Response {
 // Responds with 202 if the event has to wait for its request. Other apps' requests may be part of
 // the trip, so no response says anything about it, except that it's too long.
 fn save(app: App, request: Request, id: Str, event: Event) -> Response {
-  database.write(request, app.caller, (state, tx) => {
+  database.write(request, access.author(app.caller), (state, tx) => {
     inputs.check_time(event.time(), tx.now)
     booking = rides.record(edit state, (app.caller.id, id), event) catch rides.Refusal(refusal) {
       fail conflict_for(refusal)

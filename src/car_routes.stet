@@ -21,7 +21,7 @@ data Position is Json {
 
 fn post_position(fleet: Fleet, request: Request, position: Position) -> Response {
   cell = grid.cell_at(position.lat, position.lon)
-  database.write(request, fleet.caller, (state, tx) => {
+  database.write(request, access.author(fleet.caller), (state, tx) => {
     inputs.check_time(position.at, tx.now)
     report = Report { at: position.at, cell, availability: position.availability }
     record(edit state, (fleet.caller.id, position.car), report)
