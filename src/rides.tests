@@ -56,6 +56,18 @@ test "a rider whose app has retried every 2 seconds is served by the car that an
   expect counts(state) == [(1_001, 1)]
 }
 
+test "late news of a hotel desk's first trip doesn't read all of its later ones" {
+  // Every 20 minutes it asks twice, gets one car and forgets the other request.
+  var state = with_history(List.filled_by(1_000, i => {
+    at = minute(i / 2 * 20 + i % 2)
+    Booking { ..ann_asked(at), picked_up_at: if i % 2 == 1 { at + 4m } else { none } }
+  }))
+
+  booking = record(edit state, ("red", "earlier 1"), :picked_up(minute(6)))
+  expect counts(state) == List.filled(500, (2, 1))
+  expect affected_by(state, booking.request else panic("it has one")).attempts.size == 2
+}
+
 // One trip with a request each minute, of which the last few were picked up.
 fn shared_id(requests: Int, pickups: Int) -> State {
   with_history(List.filled_by(requests, i => Booking {
