@@ -96,9 +96,8 @@ test "it takes both the requests and the pickups to make a trip too long" {
 type Step = Int where 0 <= it <= 24
 data Story { is_ann: Bool, at: Step, canceled_after: Step?, picked_up_after: Step? }
 
-test "in whatever order events arrive, the trips are the fold of each whole history" (
-  stories: List<Story>,
-) {
+// Each event, with its request's id.
+fn events_of(stories: [Story]) -> List<(Int, Event)> {
   var events = List<(Int, Event)>()
   for id, story in stories {
     at = story.at * 10
@@ -107,7 +106,13 @@ test "in whatever order events arrive, the trips are the fold of each whole hist
     if story.picked_up_after is some(n) { events.push((id, :picked_up(minute(at + n * 4 - 4)))) }
   }
 
-  var state = State {}
+  events
+}
+
+test "in whatever order events arrive, the trips are the fold of each whole history" (
+  stories: List<Story>,
+) {
+  var state = State {}, events = events_of(stories)
   while not events.is_empty() {
     (id, event) = events.swap_remove(Sim.below(events.size))
     post(edit state, id, event)
@@ -116,6 +121,24 @@ test "in whatever order events arrive, the trips are the fold of each whole hist
       stored = state.trips.all().to_list().filter((((_, whose), _)) => whose == rider)
       expect stored.map(((_, trip)) => trip)
         == trips.fold(history.map(attempt_of).sorted_by(a => a.at))
+    }
+  }
+}
+
+test "an event reads no trips but its own and those that it changes" (stories: List<Story>) {
+  var state = State {}, events = events_of(stories)
+  while not events.is_empty() {
+    (id, event) = events.swap_remove(Sim.below(events.size))
+    var unfolded = copy state
+    booking = record(edit state, ("red", "{id}"), event)
+    request = booking.request else continue
+    unfolded.bookings.put(("red", "{id}"), booking)
+
+    Stretch { attempts, stored } = affected_by(unfolded, request)
+    expect attempts.size <= stored.sum(trip => trip.requests) + 1
+    for trip in stored {
+      is_its_own = trip.started_at <= request.at <= trip.closes_at
+      expect is_its_own or state.trips.get((trip.started_at, request.rider)) != trip
     }
   }
 }
