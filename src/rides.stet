@@ -74,7 +74,8 @@ data Stretch { attempts: List<Attempt>, stored: List<Trip> }
 // before and after the change, so the rest of the history stays as it is.
 fn affected_by(state: State, changed: RideRequest) -> Stretch {
   rider = changed.rider
-  var attempts = List<Attempt>(), stored = List<Trip>(), may_join_until = changed.at
+  var attempts = List<Attempt>(), stored = List<Trip>()
+  var refolded: Trip? = none
   if trip_at(state, rider, changed.at) is some(trip) { stored.push(trip) }
 
   since = stored.first()?.started_at else changed.at
@@ -82,12 +83,12 @@ fn affected_by(state: State, changed: RideRequest) -> Stretch {
     attempt = attempt_of(row.value())
     is_in_last_trip = stored.last() is some(last) and attempt.at <= last.closes_at
     if not is_in_last_trip and state.trips.get((attempt.at, rider)) is some(next) {
-      if attempt.at > may_join_until { break }
+      if refolded is some(trip) and attempt.at > trip.closes_at { break }
       stored.push(next)
     }
 
     attempts.push(attempt)
-    may_join_until = max(may_join_until, attempt.closes_at())
+    refolded = attempt.trip_after(refolded)
   }
 
   Stretch { attempts, stored }

@@ -22,7 +22,7 @@ pub data Attempt {
 
 // Until when another request counts as a retry of this one. An ending that's dated before its
 // request still counts, as if it had come at once.
-pub fn Attempt.closes_at(self) -> Moment {
+fn Attempt.closes_at(self) -> Moment {
   if @picked_up_at is some(pickup) { return max(pickup, @at) + pickup_grace }
   max(@canceled_at else (@at + request_lifetime), @at) + patience
 }
@@ -66,6 +66,14 @@ fn Trip.with_retry(self, retry: Attempt) -> Trip {
     closes_at,
     requests: @requests + 1,
     pickups: if is_pickup { @pickups + 1 } else { @pickups },
+  }
+}
+
+// The trip that an attempt is in, so far, given the one that the rider's attempt before it is in.
+pub fn Attempt.trip_after(self, previous: Trip?) -> Trip {
+  match previous {
+    some(trip) if @at <= trip.closes_at => trip.with_retry(self)
+    else => Trip.starting_with(self)
   }
 }
 
