@@ -32,6 +32,10 @@ fn list_totals(_: Analyst, request: Request, period: Period) -> TotalsReport {
 }
 
 fn totals_report(state: State, period: Period, now: Moment) -> TotalsReport {
+  // The proof of privacy would also hold if every period were refused, or hours were left out.
+  claim succeeds == is_whole_hours(period)
+  claim if succeeds and now >= Moment.epoch() { result.covers(state, period, now) }
+
   published_until = disclosure.published_until(now)
   hours = period.steps(1h).filter(hour => hour < published_until)
   TotalsReport { published_until, districts: totals_through(state, hours, now) }

@@ -17,6 +17,12 @@ pub fn Period.steps(self, step: Duration) -> List<Moment> {
   claim if succeeds { result.first() == @from and are_consecutive(result, step) }
   claim if succeeds { result.last() is some(last) and last + step == @to }
   claim if succeeds {
+    every time: Moment {
+      result.has(time) == (@from <= time < @to and time.micros() % step.micros() == 0)
+    }
+  }
+
+  claim if succeeds {
     every start in result { start.micros() % step.micros() == 0 }
   }
 

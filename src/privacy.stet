@@ -56,6 +56,26 @@ spec fn lists_just(found: [DistrictTotals], state: State, hours: [Moment], now: 
     }
 }
 
+spec fn is_whole_hours(period: Period) -> Bool {
+  period.from.micros() % (1h).micros() == 0
+    and period.to.micros() % (1h).micros() == 0
+    and 0s < period.to - period.from <= 24h
+}
+
+// Whether there's a row for each crowded district, in each hour that ended at least 2 hours ago.
+spec fn TotalsReport.covers(self, state: State, period: Period, now: Moment) -> Bool {
+  every hour: Moment {
+    every district: District {
+      if hour.micros() % (1h).micros() == 0
+          and period.from <= hour < period.to
+          and now - hour >= 3h
+          and is_crowded(state, hour, district) {
+        any row in @districts { row.from == hour and row.district == district.middle }
+      }
+    }
+  }
+}
+
 // Whether two states have the same trips and idle time wherever either may be shown. They can
 // differ in any way in the other districts and hours, and in their bookings and cars.
 spec fn agree_where_shown(a: State, b: State, now: Moment) -> Bool {
