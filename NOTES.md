@@ -4,12 +4,14 @@
 SPEC.md is a brief, so these were decided without the owner.
 
 - **How long is "eventually"?** A trip stays open until 30 minutes after the last of its requests has ended. A request that gets no cancellation or pickup ends after 30 minutes. A rider who asks again later than that wants a new trip, and the first one stays abandoned. Nobody can know of a pickup before it's posted, so one that's posted later corrects the counts from then on.
-- **How is a rider known across apps?** By the `rider` that the apps send. Apps that agree on a pseudonym get their retries joined, and apps that don't have to keep their ids apart, as by a prefix.
-- **How do we know that cars declined?** Nobody posts a refusal, so it's inferred from cars that stood idle where and when riders gave up.
+- **Is a request soon after a pickup a new trip?** After 2 minutes it is, since the rider may have been put out of the car. So if another app tries again by itself 3 minutes into the ride, that rider has an abandoned trip as well as a served one, which strains rule 3. A longer grace would hide some real second trips.
+- **How is a rider known across apps?** By the `rider` that the apps send. Apps that agree on a pseudonym get their retries joined, and apps that don't have to keep their ids apart, as by a prefix. Nothing checks that: if two apps each have a rider 7, one person's pickup hides the other's abandoned trip.
+- **How do we know that cars declined?** Nobody posts a refusal, so it's inferred from the idle minutes in the cell and quarter hour where each abandoned trip started. That can be wrong both ways. Cars that left at 18:05 are blamed for riders who first asked at 18:12, and so are 60 cars that each found a fare within 10 seconds. Cars that stood from 18:15 beside riders who had asked at 18:14 aren't. Matching each rider's wait against each car's would need the cars' histories, which aren't kept.
+- **Should a car's late report be taken?** It isn't, for the same reason. If a `busy` report is overtaken by a later one, it gets 409, and up to 5 busy minutes stay counted as idle. So rule 5 holds only for cars that post in order.
 - **How few riders are too few, and how coarse is coarse?** Fewer than 10 different riders, in a district of 19 cells, in one hour. A threshold doesn't hide everything: an event that's posted after its hour was published still changes the totals, so an analyst who compares two replies can see one nameless trip in that district.
 - **May a withheld request move a shown total?** It does, since a trip is counted where and when it started. A retry or a pickup in a withheld district, or in an hour that isn't published, counts in the shown district where its trip began. And a first request in a withheld district takes its whole trip out of the shown one where the rider tried again.
 - **Should anything stop an id that never stops asking?** Only if it keeps getting cars, as when an app gives all of its guests one id. Rules 1 to 4 don't cover such an id, and an app that sets out to reach that limit can learn how many requests other apps posted for the rider. A trip with no cars has no limit, since any would break rule 3, and each post to it holds up the others by about 2 ms for each 1,000 of its requests. So a monitor or a load test shouldn't keep using one `rider`.
-- **How long is data kept, and can a mistake be corrected?** It's kept for good, and nothing that's posted can be withdrawn. Apps' times are trusted, so a cancellation or a pickup that's dated hours after its request joins all of the rider's requests in between.
+- **How long is data kept, and can a mistake be corrected?** It's kept for good, and nothing that's posted can be withdrawn. Apps' times are trusted, so a cancellation or a pickup that's dated hours after its request joins all of the rider's requests in between. An app that cancels its stale requests each night, with that time, turns a morning's abandoned trip and an evening's served one into one served trip in the morning. The alternative is to end every request after some longest wait.
 - **Is a car on two platforms one car?** Not here: each fleet has its own car ids, so its idle time counts for both.
 
 ## Rules that must always hold
