@@ -247,6 +247,97 @@ test "one rider's six requests aren't a shortage" {
   })
 }
 
+// The next tests are on 2026-12-01 in Singapore, and their times are to the second.
+fn local(time_of_day: Str) -> Text { "2026-12-01T{time_of_day}+08:00" }
+
+const across_town = Place { lat: 1.35, lon: 103.98 }
+
+fn ask_at(time_of_day: Str, id: Str, rider: Str, place: Place = downtown, app: Str = "red") {
+  body = json.object().put("request", id).put("rider", rider).put("at", local(time_of_day))
+  reply = client(app).post("/requests", body.put("lat", place.lat).put("lon", place.lon).finish())
+  expect reply.status() == 204
+}
+
+fn end_at(time_of_day: Str, path: Str, id: Str, app: Str = "red", status: Int = 204) {
+  body = json.object().put("request", id).put("at", local(time_of_day))
+  expect client(app).post(path, body.finish()).status() == status
+}
+
+fn local_report(path: Str) -> Reply {
+  client("planner").get("{path}?from=2026-11-30T16:00:00Z&to=2026-12-01T16:00:00Z")
+}
+
+data Counts { requests: Int, served: Int = 0, abandoned: Int = 0 }
+
+// The day's counts in each cell, from west to east, so downtown's come first.
+fn local_counts() -> List<Counts> {
+  reply = local_report("/cells")
+  List.filled_by(reply.int_at("cells.size"), i => {
+    (served, abandoned, open) = outcomes(reply, "cells.{i}")
+    expect open == 0
+    Counts { requests: reply.int_at("cells.{i}.requests"), served, abandoned }
+  })
+}
+
+fn expect_morning_shortage() {
+  day = local_report("/shortages")
+  expect day.int_at("areas.size") == 1 and day.text_at("areas.0.cause") == "lacking_cars"
+  expect day.text_at("areas.0.from") == "2026-12-01T00:00:00Z"
+  expect day.text_at("areas.0.to") == "2026-12-01T00:15:00Z"
+}
+
+test "a nightly sweep of stale requests leaves the morning's shortage as it was" {
+  is_swept_first = each(false, true)
+  with_server(() => {
+    for rider in ["ann", "bo", "cy"] {
+      if is_swept_first {
+        end_at("22:00:00", "/cancellations", "{rider} am", status: 202)
+      }
+
+      ask_at("08:00:00", "{rider} am", rider)
+      ask_at("17:00:00", "{rider} pm", rider, across_town)
+      end_at("17:05:00", "/pickups", "{rider} pm")
+      if not is_swept_first { end_at("22:00:00", "/cancellations", "{rider} am") }
+    }
+
+    expect local_counts()
+      == [Counts { requests: 3, abandoned: 3 }, Counts { requests: 3, served: 3 }]
+    expect_morning_shortage()
+  })
+}
+
+test "a cancellation counts for an hour after its request, and not a second longer" {
+  (canceled, abandoned) = each(("09:00:00", 0), ("09:00:01", 1))
+  with_server(() => {
+    ask_at("08:00:00", "1", "ann")
+    end_at(canceled, "/cancellations", "1")
+    ask_at("09:30:00", "2", "ann")
+    end_at("09:35:00", "/pickups", "2")
+    expect local_counts() == [Counts { requests: 2, served: 1, abandoned }]
+  })
+}
+
+test "a request that's canceled both in time and too late got no answer" {
+  cancellations = each(["08:05:00", "22:00:00"], ["22:00:00", "08:05:00"])
+  (retried, picked_up, abandoned) = each(("08:50:00", "08:55:00", 0), ("09:10:00", "09:15:00", 1))
+  with_server(() => {
+    ask_at("08:00:00", "1", "ann")
+    for canceled in cancellations { end_at(canceled, "/cancellations", "1") }
+    ask_at(retried, "2", "ann")
+    end_at(picked_up, "/pickups", "2")
+    expect local_counts() == [Counts { requests: 2, served: 1, abandoned }]
+  })
+}
+
+test "a pickup holds its trip open however late it's dated" {
+  with_server(() => {
+    ask_at("08:00:00", "1", "ann")
+    end_at("10:30:00", "/pickups", "1")
+    ask_at("09:45:00", "2", "ann")
+    expect local_counts() == [Counts { requests: 2, served: 1 }]
+  })
+}
+
 test "a district is withheld from analysts until it has ten different riders in the hour" {
   with_server(() => {
     for minute in [0, 5] { _ = drive("1", minute, "idle") }
