@@ -509,6 +509,7 @@ data Group {
   spot: Spot,
   when: When,
   canceled_after: Few?,
+  cancels_late: Bool,  // This moves the cancellation to around an hour after the request.
   picked_up_after: Few?,
 }
 
@@ -518,6 +519,7 @@ fn rides_of(groups: [Group]) -> List<Ride> {
   var rides = List<Ride>()
   for group in groups {
     asked = group.when.minute()
+    cancels_from = if group.cancels_late { min(asked + 54, 516) } else { asked }
     for n in 0..group.crowd.riders {
       rides.push(Ride {
         app: if group.is_red { "red" } else { "blue" },
@@ -525,7 +527,7 @@ fn rides_of(groups: [Group]) -> List<Ride> {
         rider: "rider{if group.skips_first_rider { n + 1 } else { n }}",
         spot: group.spot,
         asked,
-        canceled: group.canceled_after.map(steps => asked + steps * 2),
+        canceled: group.canceled_after.map(steps => cancels_from + steps * 2),
         picked_up: group.picked_up_after.map(steps => asked + steps * 2),
       })
     }
@@ -652,6 +654,7 @@ fn split_day(known: [Group], secret: [Group], shifts: [Shift]) -> SplitDay {
     spot: :marina,
     when: When { is_early: true, step: 0 },
     canceled_after: 1,
+    cancels_late: false,
     picked_up_after: none,
   }
 

@@ -49,7 +49,12 @@ pub fn Day.of(rides: [Ride]) -> Day {
 
 fn deadline(trip: [Ride]) -> Int {
   if trip.filter_map(ride => ride.picked_up).max() is some(pickup) { return pickup + 2 }
-  30 + (trip.map(ride => ride.canceled else (ride.asked + 30)).max() else panic("it has a ride"))
+  ends = trip.map(ride => match ride.canceled {
+    some(minute) if minute - ride.asked <= 60 => minute + 30
+    else => ride.asked + 60
+  })
+
+  ends.max() else panic("it has a ride")
 }
 
 // Returns the status that the server should give.

@@ -93,6 +93,11 @@ spec fn Attempt.deadline(self) -> Moment {
   }
 }
 
+// Only a wait for a car that did come can explain a trip that's open long after its request.
+spec fn Attempt.may_hold_until(self, time: Moment) -> Bool {
+  time <= @at + 90m or (@picked_up_at is some(pickup) and time <= pickup + 10m)
+}
+
 // Whether a trip that began at `start`, and has had these attempts since, is open at `time`. Once a
 // car has come, only pickups hold it open.
 spec fn is_held_open(attempts: [Attempt], start: Moment, time: Moment) -> Bool {
@@ -185,6 +190,22 @@ pub fn fold(attempts: [Attempt]) -> List<Trip> {
     every i, attempt in attempts {
       if trip.covers(attempt) and attempt.at > trip.started_at {
         is_held_open(attempts[..i], trip.started_at, attempt.at)
+      }
+    }
+  }
+
+  // Whatever is posted of it, a request that gets no pickup holds its trip open for 90 minutes at
+  // most. That goes for the trip's end, and for each request that joins it on the way.
+  claim every trip in result {
+    any attempt in attempts {
+      trip.covers(attempt) and attempt.may_hold_until(trip.closes_at)
+    }
+  }
+
+  claim every trip in result {
+    every i, attempt in attempts {
+      if trip.covers(attempt) and attempt.at > trip.started_at {
+        any earlier in attempts[..i] { trip.covers(earlier) and earlier.may_hold_until(attempt.at) }
       }
     }
   }
