@@ -11,7 +11,7 @@ SPEC.md is a brief, so these were decided without the owner.
 - **How few riders are too few, and how coarse is coarse?** Fewer than 10 different riders, in a district of 19 cells, in one hour. A threshold doesn't hide everything: an event that's posted after its hour was published still changes the totals, so an analyst who compares two replies can see one nameless trip in that district.
 - **May a withheld request move a shown total?** It does, since a trip is counted where and when it started. A retry or a pickup in a withheld district, or in an hour that isn't published, counts in the shown district where its trip began. And a first request in a withheld district takes its whole trip out of the shown one where the rider tried again.
 - **Should anything stop an id that never stops asking?** Only if it keeps getting cars, as when an app gives all of its guests one id. Rules 1 to 4 don't cover such an id, and an app that sets out to reach that limit can learn how many requests other apps posted for the rider. A trip with no cars has no limit, since any would break rule 3, and each post to it holds up the others by about 2 ms for each 1,000 of its requests. So a monitor or a load test shouldn't keep using one `rider`.
-- **How long is data kept, and can a mistake be corrected?** It's kept for good, and nothing that's posted can be withdrawn. Apps' times are trusted, so a cancellation or a pickup that's dated hours after its request joins all of the rider's requests in between. An app that cancels its stale requests each night, with that time, turns a morning's abandoned trip and an evening's served one into one served trip in the morning. The alternative is to end every request after some longest wait.
+- **How long is data kept, and can a mistake be corrected?** It's kept for good, and nothing that's posted can be withdrawn.
 - **Is a car on two platforms one car?** Not here: each fleet has its own car ids, so its idle time counts for both.
 
 ## Rules that must always hold
@@ -22,6 +22,7 @@ SPEC.md is a brief, so these were decided without the owner.
 5. No idle minute of a car is counted twice, and no busy minute is counted as idle.
 6. An area with no idle cars is never said to have cars that declined.
 7. An analyst sees only coarse totals, and nothing of a place with too few riders.
+8. A request that gets no pickup never keeps its trip open for more than 90 minutes after it was made.
 
 ## Other rules
 - A rider's exact position isn't stored, only its cell. No report shows a rider's or a car's id.
@@ -29,6 +30,8 @@ SPEC.md is a brief, so these were decided without the owner.
 - A time more than 2 minutes ahead of the server's clock gets 400 `in_future`, and one before 1970 gets `too_old`. So post an advance booking when its search for a car begins.
 - A street hail counts only if it's posted as a request and a pickup. A pickup whose request never arrives counts for nothing.
 - A pickup overrules a cancellation. Of two cancellations or two pickups of one request, the later counts. One that's dated before its request counts as coming at once.
+- A cancellation that's dated over an hour after its request is saved like any other. As the later one, it makes a request that was also canceled in time count as having got no answer.
+- A pickup counts however late it's dated, so one that's dated hours after its request joins all of the rider's requests in between.
 - Two pickups in one trip, as when a family books two cars, are one served trip.
 - Of a rider's requests at the same instant, the first is the one whose app's name, and then id, sorts first.
 - A request gets 409 `trip_too_long` if its trip would have over 1,000 requests and also over 100 pickups. Cancellations and pickups aren't limited.

@@ -282,8 +282,8 @@ fn local_counts() -> List<Counts> {
 fn expect_morning_shortage() {
   day = local_report("/shortages")
   expect day.int_at("areas.size") == 1 and day.text_at("areas.0.cause") == "lacking_cars"
-  expect day.text_at("areas.0.from") == "2026-12-01T00:00:00Z"
-  expect day.text_at("areas.0.to") == "2026-12-01T00:15:00Z"
+  expect day.text_at("areas.0.from") == "2026-12-01T00:00:00.000Z"
+  expect day.text_at("areas.0.to") == "2026-12-01T00:15:00.000Z"
 }
 
 test "a nightly sweep of stale requests leaves the morning's shortage as it was" {

@@ -6,6 +6,9 @@ import ./grid { Cell }
 // A request that's neither canceled nor picked up is taken to have ended after this long.
 const request_lifetime = 30m
 
+// A later cancellation is an app clearing out its stale requests, and not a rider who still waited.
+const longest_wait_to_cancel = 1h
+
 // How long after their last request has ended a rider may still try again.
 const patience = 30m
 
@@ -24,7 +27,13 @@ pub data Attempt {
 // request still counts, as if it had come at once.
 fn Attempt.closes_at(self) -> Moment {
   if @picked_up_at is some(pickup) { return max(pickup, @at) + pickup_grace }
-  max(@canceled_at else (@at + request_lifetime), @at) + patience
+
+  ended_at = match @canceled_at {
+    some(cancellation) if cancellation <= @at + longest_wait_to_cancel => max(cancellation, @at)
+    else => @at + request_lifetime
+  }
+
+  ended_at + patience
 }
 
 // A trip has all of its rider's requests from `started_at` through `closes_at`, wherever they were
@@ -88,8 +97,8 @@ spec fn Trip.waits_for(self, attempt: Attempt) -> Bool {
 spec fn Attempt.deadline(self) -> Moment {
   match (@picked_up_at, @canceled_at) {
     (some(pickup), _) => max(pickup, @at) + 2m
-    (none, some(cancellation)) => max(cancellation, @at) + 30m
-    (none, none) => @at + 1h
+    (none, some(cancellation)) if cancellation - @at <= 1h => max(cancellation, @at) + 30m
+    (none, _) => @at + 1h
   }
 }
 
@@ -160,12 +169,15 @@ pub fn fold(attempts: [Attempt]) -> List<Trip> {
     }
   }
 
-  // Nor does such a trip close within half an hour of one of its requests, or of their
-  // cancellations.
+  // Nor does such a trip close within half an hour of one of its requests, or of a cancellation
+  // that came within the hour.
   claim every trip in result {
     every attempt in attempts {
       if trip.pickups == 0 and trip.covers(attempt) {
-        trip.closes_at >= max(attempt.at, attempt.canceled_at else attempt.at) + 30m
+        trip.closes_at >= attempt.at + 30m
+          and if attempt.canceled_at is some(cancellation) and cancellation <= attempt.at + 1h {
+            trip.closes_at >= cancellation + 30m
+          }
       }
     }
   }

@@ -35,6 +35,10 @@ test "a trip is open for just as long as a retry would join it" {
     (asked(0, canceled: 5), 35),
     (asked(0), 60),
     (asked(0, canceled: 50), 80),
+    (asked(0, canceled: 60), 90),
+    (asked(0, canceled: 61), 60),
+    (asked(0, canceled: 100_000_000), 60),
+    (asked(0, canceled: -100), 30),
   ] {
     trip = fold([first])[0]
     expect trip.outcome(minute(last_minute)) == :open
