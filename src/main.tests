@@ -338,6 +338,27 @@ test "a pickup holds its trip open however late it's dated" {
   })
 }
 
+test "a rider who is in a car isn't unmet because their other app tries again" {
+  with_server(() => {
+    ask_at("18:00:00", "1", "di")
+    end_at("18:05:00", "/pickups", "1")
+    ask_at("18:08:00", "1", "di", across_town, app: "blue")
+    end_at("18:09:00", "/cancellations", "1", app: "blue")
+    expect local_counts() == [Counts { requests: 2, served: 1 }]
+  })
+}
+
+test "a served trip takes retries for ten minutes after its pickup, and they add no time" {
+  with_server(() => {
+    ask_at("18:00:00", "1", "ann")
+    end_at("18:05:00", "/pickups", "1")
+    ask_at("18:15:00", "2", "ann", across_town)
+    ask_at("18:15:01", "3", "ann", across_town)
+    expect local_counts()
+      == [Counts { requests: 2, served: 1 }, Counts { requests: 1, abandoned: 1 }]
+  })
+}
+
 test "a district is withheld from analysts until it has ten different riders in the hour" {
   with_server(() => {
     for minute in [0, 5] { _ = drive("1", minute, "idle") }
