@@ -48,7 +48,7 @@ pub fn Day.of(rides: [Ride]) -> Day {
 }
 
 fn deadline(trip: [Ride]) -> Int {
-  if trip.filter_map(ride => ride.picked_up).max() is some(pickup) { return pickup + 2 }
+  if trip.filter_map(ride => ride.picked_up).max() is some(pickup) { return pickup + 10 }
   ends = trip.map(ride => match ride.canceled {
     some(minute) if minute - ride.asked <= 60 => minute + 30
     else => ride.asked + 60

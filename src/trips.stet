@@ -169,6 +169,17 @@ pub fn fold(attempts: [Attempt]) -> List<Trip> {
     }
   }
 
+  // Nor does such a trip have a request from the first 10 minutes of any of the rider's rides.
+  claim every trip in result {
+    every retry in attempts {
+      every ride in attempts {
+        if trip.covers(retry) and ride.picked_up_at is some(pickup) {
+          trip.pickups > 0 or not (0s <= retry.at - max(pickup, ride.at) <= 10m)
+        }
+      }
+    }
+  }
+
   // Nor does such a trip close within half an hour of one of its requests, or of a cancellation
   // that came within the hour.
   claim every trip in result {
