@@ -4,7 +4,6 @@
 SPEC.md is a brief, so these were decided without the owner.
 
 - **How long is "eventually"?** A trip stays open until 30 minutes after the last of its requests has ended. A request that gets no cancellation or pickup ends after 30 minutes. A rider who asks again later than that wants a new trip, and the first one stays abandoned. Nobody can know of a pickup before it's posted, so one that's posted later corrects the counts from then on.
-- **Is a request soon after a pickup a new trip?** After 2 minutes it is, since the rider may have been put out of the car. So if another app tries again by itself 3 minutes into the ride, that rider has an abandoned trip as well as a served one, which strains rule 3. A longer grace would hide some real second trips.
 - **How is a rider known across apps?** By the `rider` that the apps send. Apps that agree on a pseudonym get their retries joined, and apps that don't have to keep their ids apart, as by a prefix. Nothing checks that: if two apps each have a rider 7, one person's pickup hides the other's abandoned trip.
 - **How do we know that cars declined?** Nobody posts a refusal, so it's inferred from the idle minutes in the cell and quarter hour where each abandoned trip started. That can be wrong both ways. Cars that left at 18:05 are blamed for riders who first asked at 18:12, and so are 60 cars that each found a fare within 10 seconds. Cars that stood from 18:15 beside riders who had asked at 18:14 aren't. Matching each rider's wait against each car's would need the cars' histories, which aren't kept.
 - **Should a car's late report be taken?** It isn't, for the same reason. If a `busy` report is overtaken by a later one, it gets 409, and up to 5 busy minutes stay counted as idle. So rule 5 holds only for cars that post in order.
@@ -23,6 +22,7 @@ SPEC.md is a brief, so these were decided without the owner.
 6. An area with no idle cars is never said to have cars that declined.
 7. An analyst sees only coarse totals, and nothing of a place with too few riders.
 8. A request that gets no pickup never keeps its trip open for more than 90 minutes after it was made.
+9. A request made within 10 minutes after one of the rider's pickups never becomes an abandoned trip.
 
 ## Other rules
 - A rider's exact position isn't stored, only its cell. No report shows a rider's or a car's id.

@@ -80,8 +80,8 @@ test "the trips account for every request" {
 
 test "the trips account for every pickup" {
   rule = "the trips account for every pickup"
-  expect broken_by_first(trip_of(10, 17, pickups: 1), picked_up: 15) == ""
-  expect broken_by_first(trip_of(10, 17), picked_up: 15) == rule
+  expect broken_by_first(trip_of(10, 25, pickups: 1), picked_up: 15) == ""
+  expect broken_by_first(trip_of(10, 25), picked_up: 15) == rule
   expect broken_by_first(trip_of(10, 70, pickups: 1)) == rule
 }
 
@@ -111,7 +111,7 @@ test "a pickup counts for its own trip" {
   ] {
     broken = broken_by(with_three_trips(), state => {
       ask(edit state, "ann", 0, picked_up: 5)
-      put_trip(edit state, rider, trip_of(start, start + 7, pickups: 1))
+      put_trip(edit state, rider, trip_of(start, start + 15, pickups: 1))
     })
 
     expect broken == expected
@@ -147,8 +147,8 @@ test "a rider's trips don't overlap" {
   }
 
   stretched = broken_by(with_three_trips(), state => {
-    ask(edit state, "ann", 0, canceled: 70)
-    put_trip(edit state, "ann", trip_of(0, 100))
+    ask(edit state, "ann", 0, picked_up: 90)
+    put_trip(edit state, "ann", trip_of(0, 100, pickups: 1))
   })
 
   expect stretched == rule

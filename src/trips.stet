@@ -12,8 +12,8 @@ const longest_wait_to_cancel = 1h
 // How long after their last request has ended a rider may still try again.
 const patience = 30m
 
-// A request this soon after a pickup is a stray retry, or comes from an app with another clock.
-const pickup_grace = 2m
+// A request this soon after a pickup is taken for a stray retry, as by the rider's other app.
+const pickup_grace = 10m
 
 // One request, and how it ended. A pickup overrules a cancellation.
 pub data Attempt {
@@ -96,7 +96,7 @@ spec fn Trip.waits_for(self, attempt: Attempt) -> Bool {
 // The last moment at which a retry of this request may come, in README.md's terms.
 spec fn Attempt.deadline(self) -> Moment {
   match (@picked_up_at, @canceled_at) {
-    (some(pickup), _) => max(pickup, @at) + 2m
+    (some(pickup), _) => max(pickup, @at) + 10m
     (none, some(cancellation)) if cancellation - @at <= 1h => max(cancellation, @at) + 30m
     (none, _) => @at + 1h
   }
@@ -281,6 +281,12 @@ pub fn fold(attempts: [Attempt]) -> List<Trip> {
     invariant every trip in trips {
       any k in 0..done {
         trip.waits_for(attempts[k]) and trip.closes_at == attempts[k].deadline()
+      }
+    }
+
+    invariant every trip in trips {
+      every k in 0..done {
+        if trip.waits_for(attempts[k]) { attempts[k].deadline() <= trip.closes_at }
       }
     }
 

@@ -57,11 +57,11 @@ test "a pickup serves the trip, whichever request it's for and however long it t
 }
 
 test "a request just after a pickup is a stray retry, and a later one is a new trip" {
-  expect summary([asked(0), asked(1, picked_up: 5), asked(7)]) == [(0, 3, :served)]
-  expect summary([asked(0), asked(1, picked_up: 5), asked(8)])
-    == [(0, 2, :served), (8, 1, :abandoned)]
-  expect summary([asked(0, picked_up: 5), asked(1), asked(8)])
-    == [(0, 2, :served), (8, 1, :abandoned)]
+  expect summary([asked(0), asked(1, picked_up: 5), asked(15)]) == [(0, 3, :served)]
+  expect summary([asked(0), asked(1, picked_up: 5), asked(16)])
+    == [(0, 2, :served), (16, 1, :abandoned)]
+  expect summary([asked(0, picked_up: 5), asked(1), asked(16)])
+    == [(0, 2, :served), (16, 1, :abandoned)]
 }
 
 test "a rider who is still waiting for a second car isn't unmet" {
