@@ -15,7 +15,9 @@ fn token_of(name: Str) -> Text { "{name}-token-for-these-tests" }
 
 fn listed(names: [Str]) -> Text { names.map(name => "{name}:{token_of(name)}").join(",") }
 
-fn with_server(scene: fn()) {
+fn with_server(scene: fn()) { with_files([], scene) }
+
+fn with_files(files: [(Str, [u8])], scene: fn()) {
   settings: List<Text> = [
     "APP_TOKENS={listed(["red", "blue"])}",
     "FLEET_TOKENS={listed(["taxis", "vans"])}",
@@ -23,7 +25,7 @@ fn with_server(scene: fn()) {
     "PLANNER_TOKENS={listed(["planner"])}",
   ]
 
-  scenarios.run(main, settings: settings, scene)
+  scenarios.run(main, settings: settings, files: files, scene)
 }
 
 fn client(name: Str) -> TestClient {
@@ -356,6 +358,27 @@ test "a served trip takes retries for ten minutes after its pickup, and they add
     ask_at("18:15:01", "3", "ann", across_town)
     expect local_counts()
       == [Counts { requests: 2, served: 1 }, Counts { requests: 1, abandoned: 1 }]
+  })
+}
+
+// What the program saved under version 1 of the trips' rules, when it was given the posts of the
+// tests above of a nightly sweep and of a rider who is in a car. It had no abandoned trips
+// downtown.
+const version_1_files: [(Str, [u8])] = embed "../test/version_1/"
+
+fn expect_recounted(requests: Int) {
+  expect local_counts()
+    == [Counts { requests, served: 1, abandoned: 3 }, Counts { requests: 3, served: 3 }]
+  expect_morning_shortage()
+}
+
+test "trips that older rules saved are counted by today's, and take more posts" {
+  with_files(version_1_files, () => {
+    expect_recounted(requests: 5)
+    ask_at("18:12:00", "di again", "di")
+    expect_recounted(requests: 6)
+    start([])
+    expect_recounted(requests: 6)
   })
 }
 
