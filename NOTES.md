@@ -23,6 +23,7 @@ SPEC.md is a brief, so these were decided without the owner.
 7. An analyst sees only coarse totals, and nothing of a place with too few riders.
 8. A request that gets no pickup never keeps its trip open for more than 90 minutes after it was made.
 9. A request made within 10 minutes after one of the rider's pickups never becomes an abandoned trip.
+10. Trips depend only on what apps posted, and not on its order or on which version saved it.
 
 ## Other rules
 - A rider's exact position isn't stored, only its cell. No report shows a rider's or a car's id.
@@ -35,6 +36,7 @@ SPEC.md is a brief, so these were decided without the owner.
 - Two pickups in one trip, as when a family books two cars, are one served trip.
 - Of a rider's requests at the same instant, the first is the one whose app's name, and then id, sorts first.
 - A request gets 409 `trip_too_long` if its trip would have over 1,000 requests and also over 100 pickups. Cancellations and pickups aren't limited.
+- A recount keeps every saved request, even if it joins them into a trip that's over that limit.
 - A car's report that's no later than its latest gets 409 `out_of_order`, unless it repeats that one, or says that a car which was idle at that same instant is busy or offline.
 - A retry counts in `requests` at its trip's place and time, and not its own.
 - Idle minutes are rounded down to a tenth. Cells with no trips and no idle time aren't listed.

@@ -2,6 +2,7 @@
 // - Each kind of caller has a module of routes, and access.stet says who is which kind.
 // - state.stet has the stored tables and their rules, and rides.stet keeps the trips up to date.
 //   trip_rules.stet and idle_rules.stet have the longer rules, and rows.stet reads for the reports.
+// - recounts.stet brings the stored trips up to date at the start, if their rules have changed.
 // - trip_pieces.stet and privacy.stet are proofs, which never run.
 // - The rest is plain calculation: bookings, trips and cars make sense of what's posted, and
 //   tallies, shortages and disclosure make the reports, over grid's cells and periods' slots.
@@ -17,6 +18,7 @@ import ./analyst_routes
 import ./app_routes
 import ./car_routes
 import ./planner_routes
+import ./recounts
 import ./state { database }
 
 fn add_routes(edit router: http.Router<Text>) {
@@ -39,9 +41,13 @@ fn main() {
   callers = access.Callers.from_settings()
   http_config = http.Config { max_body: 65_536 }
 
+  // A recount joins trips in one change, however many there are.
+  store_options = saved_state.Options { max_change_bytes: system.no_limit }
+
   // Check the settings first, since opening the data may upgrade it, and that can't be undone.
   http_config.validate(host)
-  with saved_state.Store = saved_state_disk.open(database) {
+  with saved_state.Store = saved_state_disk.open(database, store_options) {
+    saved_state_disk.run_engine(recounts.finish)
     cores.each(config.core_count(port), _ => {
       http.serve(
         host,

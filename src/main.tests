@@ -15,18 +15,16 @@ fn token_of(name: Str) -> Text { "{name}-token-for-these-tests" }
 
 fn listed(names: [Str]) -> Text { names.map(name => "{name}:{token_of(name)}").join(",") }
 
-fn with_server(scene: fn()) { with_files([], scene) }
-
-fn with_files(files: [(Str, [u8])], scene: fn()) {
-  settings: List<Text> = [
+fn token_settings() -> List<Text> {
+  [
     "APP_TOKENS={listed(["red", "blue"])}",
     "FLEET_TOKENS={listed(["taxis", "vans"])}",
     "ANALYST_TOKENS={listed(["analyst"])}",
     "PLANNER_TOKENS={listed(["planner"])}",
   ]
-
-  scenarios.run(main, settings: settings, files: files, scene)
 }
+
+fn with_server(scene: fn()) { scenarios.run(main, settings: token_settings(), scene) }
 
 fn client(name: Str) -> TestClient {
   as_user(name).with_header("authorization", "Bearer {token_of(name)}")
@@ -373,12 +371,22 @@ fn expect_recounted(requests: Int) {
 }
 
 test "trips that older rules saved are counted by today's, and take more posts" {
-  with_files(version_1_files, () => {
+  scenarios.run(main, settings: token_settings(), files: version_1_files, () => {
     expect_recounted(requests: 5)
     ask_at("18:12:00", "di again", "di")
     expect_recounted(requests: 6)
     start([])
     expect_recounted(requests: 6)
+  })
+}
+
+test "whatever fails during a recount, the first report is by today's rules" {
+  set_time_limit(120s)
+
+  // `simulate` needs a server that's running, so the first one starts on another folder.
+  scenarios.run(main, settings: token_settings() + ["DATA=empty"], files: version_1_files, () => {
+    simulate(() => start(["DATA=data"]))
+    expect_recounted(requests: 5)
   })
 }
 

@@ -1,6 +1,6 @@
 // Saves what apps post, and keeps each rider's stored trips equal to the fold of their requests.
 import ./bookings { Booking, Event, RideRequest }
-import ./state { BookingKey, State, TripKey }
+import ./state { BookingKey, State }
 import ./trips { Attempt, Trip }
 
 // Each event folds its trip again while other writers wait, and an app that gave all of its guests
@@ -46,25 +46,33 @@ pub fn record(edit state: State, key: BookingKey, event: Event) -> Booking {
 // Replaces the trips that news of this request can affect, and returns the one that it's in. Late
 // news can move a trip's start, join two trips or split one.
 fn refold(edit state: State, changed: RideRequest) -> Trip {
-  Stretch { attempts, stored } = affected_by(state, changed)
+  folded = replace_trips(edit state, changed.rider, affected_by(state, changed))
+  folded.last_where(trip => trip.started_at <= changed.at) else panic("each request is in a trip")
+}
+
+// Folds the stored trip that starts with this request again, along with any that it then runs into.
+// Returns how many requests they have.
+pub fn refold_from(edit state: State, first: RideRequest) -> Int {
+  replace_trips(edit state, first.rider, affected_by(state, first)).sum(trip => trip.requests)
+}
+
+// Stores the fold of a stretch in place of its trips, and returns that.
+fn replace_trips(edit state: State, rider: Str, stretch: Stretch) -> List<Trip> {
+  Stretch { attempts, stored } = stretch
   folded = trips.fold(attempts)
 
   starts = Set.of(folded.map(trip => trip.started_at))
   for trip in stored {
-    if not starts.has(trip.started_at) { state.trips.remove((trip.started_at, changed.rider)) }
+    if not starts.has(trip.started_at) { state.trips.remove((trip.started_at, rider)) }
   }
 
   for trip in folded {
-    invariant every key: TripKey {
-      state.trips.row(key) is none
-        or state.trips.row(key) == (old state).trips.row(key)
-        or state.trips.row(key)?.started_at == key.0
-    }
+    invariant state.has_new_trips_under_their_starts(old state)
 
-    if not stored.has(trip) { state.trips.put((trip.started_at, changed.rider), trip) }
+    if not stored.has(trip) { state.trips.put((trip.started_at, rider), trip) }
   }
 
-  folded.last_where(trip => trip.started_at <= changed.at) else panic("each request is in a trip")
+  folded
 }
 
 // Part of a rider's history, and the trips that are stored for it so far.

@@ -17,11 +17,18 @@ pub type TripKey = (Moment, Text)
 // A fleet's name, and its own id for a car.
 pub type CarKey = (Text, Text)
 
+// The version of the rules that the stored trips were folded by. While a recount is under way,
+// that's only true of those up to a key, and it goes on `after` that one.
+pub data Recount { rules_version: Int, after: TripKey? = none }
+
 pub type State {
   pub bookings: store.Table<BookingKey, Booking, store.OnDisk, BookingIndexes> = store.Table(),
 
   // These follow from the bookings, and only rides.stet edits them.
   pub trips: store.Table<TripKey, Trip, store.OnDisk, TripIndexes> = store.Table(),
+
+  // Version 1 didn't save this.
+  pub recount: Recount = Recount { rules_version: 1 },
 
   // Each car's latest report.
   pub cars: store.Table<CarKey, Report> = store.Table(),
@@ -49,10 +56,19 @@ TripIndexes is store.Indexes<TripKey, Trip> {
   fn add_keys(edit self, key: TripKey, _trip: Trip) { @rider.add((key.1, key.0)) }
 }
 
+// A loop that edits trips needs this invariant for the proof of the rules.
+pub spec fn State.has_new_trips_under_their_starts(self, before: State) -> Bool {
+  every key: TripKey {
+    @trips.row(key) is none
+      or @trips.row(key) == before.trips.row(key)
+      or @trips.row(key)?.started_at == key.0
+  }
+}
+
 pub State is saved_state.Stored {
   fn rules(before: State, after: State, edit tx: Tx) {
     // A new table won't compile until it's listed here.
-    State { bookings: _, trips: _, cars: _, idle: _ } = after
+    State { bookings: _, trips: _, recount: _, cars: _, idle: _ } = after
 
     nothing_lost = after.bookings.all_changes(before.bookings, (_, old_booking, new_booking) => {
       was = old_booking else return true

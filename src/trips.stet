@@ -3,6 +3,9 @@ part trip_pieces
 
 import ./grid { Cell }
 
+// Raise this with any change to what `fold` returns, so that the stored trips are recounted.
+pub const rules_version = 2
+
 // A request that's neither canceled nor picked up is taken to have ended after this long.
 const request_lifetime = 30m
 
