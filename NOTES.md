@@ -24,9 +24,9 @@
 - A street hail counts only if it's posted as a request and a pickup. A pickup whose request never arrives counts for nothing.
 - A pickup overrules a cancellation. Of two cancellations or two pickups of one request, the later counts. One that's dated before its request counts as coming at once.
 - A cancellation that's dated over an hour after its request is saved like any other. As the later one, it makes a request that was also canceled in time count as having got no answer.
+- A pickup counts however late it's dated, so one that's dated hours after its request joins all of the rider's requests in between.
 - Late news corrects the counts, even totals that were published. So an analyst who compares two replies can see one nameless trip change.
 - A trip counts where and when it began, even if its retries or its pickup were in a withheld district or an hour that isn't published. One that began in a withheld district isn't shown where its rider tried again.
-- A pickup counts however late it's dated, so one that's dated hours after its request joins all of the rider's requests in between.
 - Two pickups in one trip, as when a family books two cars, are one served trip.
 - Of a rider's requests at the same instant, the first is the one whose app's name, and then id, sorts first.
 - A request gets 409 `trip_too_long` if its trip would have over 1,000 requests and also over 100 pickups. Cancellations and pickups aren't limited, and nor is a trip with no cars. Rules 1 to 4 don't cover an id that reaches the limit, and an app that sets out to reach it can learn how many requests other apps posted for that rider.
