@@ -1,8 +1,7 @@
 # Notes
 
 ## Open questions
-- **How do we know that cars declined?** Nobody posts a refusal, so it's inferred from the idle minutes in the cell and quarter hour where each abandoned trip started. That can be wrong both ways. Cars that left at 18:05 are blamed for riders who first asked at 18:12, and so are 60 cars that each found a fare within 10 seconds. Cars that stood from 18:15 beside riders who had asked at 18:14 aren't. Matching each rider's wait against each car's would need the cars' histories, which aren't kept. The owner has said to leave the rule as it is.
-- **Should an id that gets a car every few minutes be one trip?** It is, if each request comes within 10 minutes of a pickup, as at a busy hotel's desk. It then counts as one served trip, and in time gets `trip_too_long`. Which posts are refused depends on their order, and a recount refuses none, so rule 10 covers only the posts that were saved. A recount can also make a trip that's too long to take news: with 60,000 requests a pickup took 0.3 s, and with 250,000 it ran out of time and got 422.
+None.
 
 ## Rules that must always hold
 1. However often a rider retries, their trip is counted exactly once, as served, abandoned or still open.
@@ -10,11 +9,13 @@
 3. A rider who eventually gets a car is never counted as unmet.
 4. What an app has been told is saved is never lost, and the counts don't depend on the order in which it arrives, or on how often.
 5. No idle minute of a car is counted twice, and no busy minute is counted as idle.
-6. An area with no idle cars is never said to have cars that declined.
+6. Drivers are never blamed without evidence: a `cars_declined` area has a `declined` trip, or an `unexplained` one in a cell with 5 idle minutes.
 7. An analyst sees only coarse totals, and nothing of a place with too few riders.
 8. A request that gets no pickup never keeps its trip open for more than 90 minutes after it was made.
 9. A request made within 10 minutes after one of the rider's pickups never becomes an abandoned trip.
 10. Trips depend only on what apps posted, and not on its order or on which version saved it.
+11. Each abandoned trip is in exactly one of `declined`, `no_car` and `unexplained`, whatever the order and repeats of the posts. A served or open trip is in none.
+12. Declines and `reports_declines` never change which trips there are, their outcomes, or anything that an analyst sees.
 
 ## Other rules
 - Data is kept for good, and nothing that's posted can be withdrawn.
@@ -25,12 +26,17 @@
 - A pickup overrules a cancellation. Of two cancellations or two pickups of one request, the later counts. One that's dated before its request counts as coming at once.
 - A cancellation that's dated over an hour after its request is saved like any other. As the later one, it makes a request that was also canceled in time count as having got no answer.
 - A pickup counts however late it's dated, so one that's dated hours after its request joins all of the rider's requests in between.
+- Of one car's declines of one request, only the earliest time is kept, since a later one could never count without it. A decline whose request never arrives counts for nothing.
+- A decline's limit moves with its request's cancellation. So one that was too late counts once a later cancellation arrives, and a nightly sweep makes the limit an hour. If the cancellation is dated before its request, the limit is the request's own time.
+- A `reports_declines` of null gets 400. A request that's refused doesn't set it.
+- An `unexplained` trip is matched with the idle minutes of the cell and quarter hour where it started, which can be wrong both ways. Cars that left at 18:05 are blamed for riders who first asked at 18:12, and cars that stood from 18:15 beside riders who had asked at 18:14 aren't.
 - Late news corrects the counts, even totals that were published. So an analyst who compares two replies can see one nameless trip change.
 - A trip counts where and when it began, even if its retries or its pickup were in a withheld district or an hour that isn't published. One that began in a withheld district isn't shown where its rider tried again.
 - Two pickups in one trip, as when a family books two cars, are one served trip.
 - Of a rider's requests at the same instant, the first is the one whose app's name, and then id, sorts first.
-- A request gets 409 `trip_too_long` if its trip would have over 1,000 requests and also over 100 pickups. Cancellations and pickups aren't limited, and nor is a trip with no cars. Rules 1 to 4 don't cover an id that reaches the limit, and an app that sets out to reach it can learn how many requests other apps posted for that rider.
-- A recount keeps every saved request, even if it joins them into a trip that's over that limit.
+- An id that gets a car every few minutes, each within 10 minutes of the last pickup, stays one served trip.
+- A request gets 409 `trip_too_long` if its trip would have over 1,000 requests and also over 100 pickups. Cancellations, pickups and declines aren't limited, and nor is a trip with no cars. Which requests are refused depends on their order, so rules 1 to 4 and 10 don't cover an id that reaches the limit, and an app that sets out to reach it can learn how many requests other apps posted for that rider.
+- A recount keeps every saved request, even if it joins them into a trip that's over that limit. Such a trip can be too long to take news: with 60,000 requests a pickup took 0.3 s, and with 250,000 it ran out of time and got 422.
 - A car's report that's no later than its latest gets 409 `out_of_order`, unless it repeats that one, or says that a car which was idle at that same instant is busy or offline. If a `busy` report is overtaken, up to 5 busy minutes stay counted as idle, so rule 5 holds only for cars that post in order.
 - A retry counts in `requests` at its trip's place and time, and not its own.
 - Idle minutes are rounded down to a tenth. Cells with no trips and no idle time aren't listed.
