@@ -1,4 +1,4 @@
-// The routes on which apps post what their riders do.
+// The routes on which apps post what their riders do, and which cars declined them.
 import error
 import json { Json }
 import server/http { Request, Response }
@@ -14,10 +14,12 @@ pub fn add_routes(edit router: http.Router<Text>) {
   router.write("POST /requests", post_request)
   router.write("POST /cancellations", post_cancellation)
   router.write("POST /pickups", post_pickup)
+  router.write("POST /declines", post_decline)
 }
 
 data NewRequest is Json { request: Name, rider: Name, at: Moment, lat: Latitude, lon: Longitude }
 data Ending is Json { request: Name, at: Moment }
+data Decline is Json { request: Name, car: Name, at: Moment }
 
 fn post_request(app: App, request: Request, new: NewRequest) -> Response {
   posted = RideRequest { rider: new.rider, at: new.at, cell: grid.cell_at(new.lat, new.lon) }
@@ -30,6 +32,10 @@ fn post_cancellation(app: App, request: Request, ending: Ending) -> Response {
 
 fn post_pickup(app: App, request: Request, ending: Ending) -> Response {
   save(app, request, ending.request, :picked_up(ending.at))
+}
+
+fn post_decline(app: App, request: Request, decline: Decline) -> Response {
+  save(app, request, decline.request, :declined(decline.car, decline.at))
 }
 
 // Responds with 202 if the event has to wait for its request. Other apps' requests may be part of

@@ -1,5 +1,5 @@
-// What an app has said about one of its requests. The request, its cancellation and its pickup may
-// arrive in any order, and any number of times.
+// What an app has said about one of its requests. The request, its cancellation, its pickup and its
+// declines may arrive in any order, and any number of times.
 import ./grid { Cell }
 
 // The rider's exact position isn't kept.
@@ -9,19 +9,26 @@ pub data Booking {
   request: RideRequest? = none,
   canceled_at: Moment? = none,
   picked_up_at: Moment? = none,
+
+  // The earliest decline by any car. If that one is too late to count, so are the rest.
+  declined_at: Moment? = none,
 }
 
-pub type Event = requested(RideRequest) | canceled(Moment) | picked_up(Moment)
+pub type Event =
+  | requested(RideRequest)
+  | canceled(Moment)
+  | picked_up(Moment)
+  | declined(car: Text, at: Moment)
 
 pub fn Event.time(self) -> Moment {
   match self {
     :requested(request) => request.at
-    :canceled(at) | :picked_up(at) => at
+    :canceled(at) | :picked_up(at) | :declined(_, at) => at
   }
 }
 
 // Returns none if the booking is for a different request. Of two cancellations or two pickups, the
-// later one counts, whichever arrives first.
+// later one counts, whichever arrives first. Of two declines, it's the earlier.
 pub fn Booking.with_event(self, event: Event) -> Booking? {
   claim (result is none) == (event is :requested(new) and @request is some(known) and known != new)
   claim if result is some(booking) { booking.keeps(self) and booking.keeps(only(event)) }
@@ -31,6 +38,7 @@ pub fn Booking.with_event(self, event: Event) -> Booking? {
     :requested(request) => Booking { ..self, request }
     :canceled(at) => Booking { ..self, canceled_at: max(at, @canceled_at else at) }
     :picked_up(at) => Booking { ..self, picked_up_at: max(at, @picked_up_at else at) }
+    :declined(_, at) => Booking { ..self, declined_at: min(at, @declined_at else at) }
   }
 }
 
@@ -39,6 +47,7 @@ spec fn only(event: Event) -> Booking {
     :requested(request) => Booking { request }
     :canceled(at) => Booking { canceled_at: at }
     :picked_up(at) => Booking { picked_up_at: at }
+    :declined(_, at) => Booking { declined_at: at }
   }
 }
 
@@ -52,9 +61,15 @@ pub fn Booking.keeps(self, earlier: Booking) -> Bool {
   (earlier.request is none or @request == earlier.request)
     and is_no_earlier(@canceled_at, earlier.canceled_at)
     and is_no_earlier(@picked_up_at, earlier.picked_up_at)
+    and is_no_later(@declined_at, earlier.declined_at)
 }
 
 fn is_no_earlier(new_time: Moment?, old_time: Moment?) -> Bool {
   was = old_time else return true
   new_time is some(at) and at >= was
+}
+
+pub fn is_no_later(new_time: Moment?, old_time: Moment?) -> Bool {
+  was = old_time else return true
+  new_time is some(at) and at <= was
 }

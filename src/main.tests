@@ -52,6 +52,11 @@ fn pick_up(app: Str, id: Str, minute: Int) -> Reply {
   client(app).post("/pickups", json.object().put("request", id).put("at", at(minute)).finish())
 }
 
+fn decline(app: Str, id: Str, car: Str, minute: Int) -> Reply {
+  body = json.object().put("request", id).put("car", car).put("at", at(minute))
+  client(app).post("/declines", body.finish())
+}
+
 fn drive(
   car: Str,
   minute: Int,
@@ -103,6 +108,24 @@ test "a cancellation or a pickup may arrive before its request" {
     expect cancel("red", "1", 5).status() == 204
     expect cancel("blue", "1", 5).status() == 202  // This isn't red's request.
     expect pick_up("red", "1", 543).text_at("error") == "in_future"
+  })
+}
+
+test "a decline may arrive before its request, and needs a car and a time that has come" {
+  with_server(() => {
+    expect decline("red", "1", "7", 5).status() == 202
+    expect ask("red", "1", "ann", 0).status() == 204
+    expect decline("red", "1", "7", 5).status() == 204
+    expect decline("blue", "1", "7", 5).status() == 202  // This isn't red's request.
+
+    no_car = json.object().put("request", "1").put("at", at(5)).finish()
+    expect client("red").post("/declines", no_car).status() == 400
+    expect decline("red", "1", "", 5).status() == 400
+    expect decline("red", "1", "7".repeat(129), 5).status() == 400
+    expect decline("red", "1", "7", -31_000_000).text_at("error") == "too_old"
+
+    ahead = decline("red", "1", "7", 600)
+    expect ahead.status() == 400 and ahead.text_at("error") == "in_future"
   })
 }
 
@@ -429,7 +452,7 @@ test "each route is open only to its own kind of caller" {
   with_server(() => {
     for name in ["red", "taxis", "planner", "analyst", "nobody"] {
       refusal = if name == "nobody" { 401 } else { 403 }
-      for path in ["/requests", "/cancellations", "/pickups", "/positions"] {
+      for path in ["/requests", "/cancellations", "/pickups", "/declines", "/positions"] {
         may_post = name == if path == "/positions" { "taxis" } else { "red" }
         expect client(name).post(path, "\{}").status() == if may_post { 400 } else { refusal }
       }
@@ -521,6 +544,7 @@ test "whatever fails, what was acknowledged is kept, and a retry isn't counted t
 fn set_up_customer(name: Str) -> Customer {
   _ = ask("red", name, name, 0)
   _ = ask("blue", name, name, 5)
+  _ = decline("red", name, name, 2)
   _ = cancel("red", name, 4)
   _ = pick_up("blue", name, 9)
   for minute in [0, 2] { _ = drive(name, minute, "idle") }

@@ -1,6 +1,6 @@
 // Saves what apps post, and keeps each rider's stored trips equal to the fold of their requests.
 import ./bookings { Booking, Event, RideRequest }
-import ./state { BookingKey, State }
+import ./state { BookingKey, DeclineKey, State }
 import ./trips { Attempt, Trip }
 
 // Each event folds its trip again while other writers wait, and an app that gave all of its guests
@@ -22,7 +22,16 @@ pub fn record(edit state: State, key: BookingKey, event: Event) -> Booking {
     other == key or state.bookings.row(other) == (old state).bookings.row(other)
   }
 
-  // A cancellation, a pickup or a repeat is never refused.
+  // A decline is saved under its car, unless that car has an earlier one. No other is touched.
+  claim every decline: DeclineKey {
+    was = (old state).declines.row(decline)
+    state.declines.row(decline) == match event {
+      :declined(car, at) if decline == (key.0, key.1, car) => min(at, was else at)
+      else => was
+    }
+  }
+
+  // A cancellation, a pickup, a decline or a repeat is never refused.
   claim if fails {
     event is :requested(request) and (old state).bookings.row(key)?.request != request
   }
@@ -34,6 +43,7 @@ pub fn record(edit state: State, key: BookingKey, event: Event) -> Booking {
 
   known = state.bookings.get(key) else Booking {}
   booking = known.with_event(event) else fail Refusal.id_reused
+  if event is :declined(car, at) { keep_earliest(edit state, (key.0, key.1, car), at) }
   if booking == known { return booking }
 
   state.bookings.put(key, booking)
@@ -41,6 +51,11 @@ pub fn record(edit state: State, key: BookingKey, event: Event) -> Booking {
   trip = refold(edit state, request)
   if known.request is none and is_too_long(trip) { fail Refusal.trip_too_long }
   booking
+}
+
+fn keep_earliest(edit state: State, key: DeclineKey, at: Moment) {
+  if state.declines.get(key) is some(known) and known <= at { return }
+  state.declines.put(key, at)
 }
 
 // Replaces the trips that news of this request can affect, and returns the one that it's in. Late

@@ -27,6 +27,18 @@ test "late news joins trips, moves their start and splits them" {
   expect summary(state) == [(5, 2), (60, 2)]
 }
 
+test "each car's earliest decline is saved, and the booking has the earliest of all" {
+  var state = State {}, unsent: List<(Text, Int)> = [("7", 4), ("7", 6), ("7", 4), ("8", 5)]
+  while not unsent.is_empty() {
+    (car, at) = unsent.swap_remove(each(0..unsent.size))
+    post(edit state, 1, :declined(car, minute(at)))
+  }
+
+  expect state.declines.all().to_list()
+    == [(("red", "1", "7"), minute(4)), (("red", "1", "8"), minute(5))]
+  expect state.bookings.get(("red", "1")) == Booking { declined_at: minute(4) }
+}
+
 // Saves these requests, earliest first, and folds them just once, since that's much faster.
 fn with_history(history: [Booking]) -> State {
   var state = State {}

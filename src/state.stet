@@ -11,6 +11,9 @@ import ./trips { Trip }
 // An app's name, and its own id for a request.
 pub type BookingKey = (Text, Text)
 
+// An app's name, and its own ids for a request and for a car that declined it.
+pub type DeclineKey = (Text, Text, Text)
+
 // When a trip started, and its rider.
 pub type TripKey = (Moment, Text)
 
@@ -23,6 +26,9 @@ pub data Recount { rules_version: Int, after: TripKey? = none }
 
 pub type State {
   pub bookings: store.Table<BookingKey, Booking, store.OnDisk, BookingIndexes> = store.Table(),
+
+  // When each car first declined a request. Any number may, so they aren't in the booking's row.
+  pub declines: store.Table<DeclineKey, Moment, store.OnDisk> = store.Table(),
 
   // These follow from the bookings, and only rides.stet edits them.
   pub trips: store.Table<TripKey, Trip, store.OnDisk, TripIndexes> = store.Table(),
@@ -68,7 +74,7 @@ pub spec fn State.has_new_trips_under_their_starts(self, before: State) -> Bool 
 pub State is saved_state.Stored {
   fn rules(before: State, after: State, edit tx: Tx) {
     // A new table won't compile until it's listed here.
-    State { bookings: _, trips: _, recount: _, cars: _, idle: _ } = after
+    State { bookings: _, declines: _, trips: _, recount: _, cars: _, idle: _ } = after
 
     nothing_lost = after.bookings.all_changes(before.bookings, (_, old_booking, new_booking) => {
       was = old_booking else return true
@@ -77,6 +83,17 @@ pub State is saved_state.Stored {
 
     kept_nothing_lost = tx.keeps_rule("what an app has posted is kept", nothing_lost)
     proved require kept_nothing_lost
+
+    no_decline_lost = after.declines.all_changes(before.declines, (_, old_time, new_time) => {
+      bookings.is_no_later(new_time, old_time)
+    })
+
+    kept_no_decline_lost = tx.keeps_rule("a car's earliest decline is kept", no_decline_lost)
+    proved require kept_no_decline_lost
+
+    has_earliest = bookings_have_earliest_declines(before, after)
+    kept_has_earliest = tx.keeps_rule("a booking has its cars' earliest decline", has_earliest)
+    proved require kept_has_earliest
 
     new_requests =
       after.bookings.total_change(before.bookings, it => if it.request is none { 0 } else { 1 })
@@ -124,4 +141,22 @@ pub State is saved_state.Stored {
     kept_nothing_missed = tx.keeps_rule("an idle report's time is added", nothing_missed)
     proved require kept_nothing_missed
   }
+}
+
+// Whether no new decline is earlier than its booking says, and no booking has a new time of decline
+// unless a car declined it then.
+fn bookings_have_earliest_declines(before: State, after: State) -> Bool {
+  none_is_earlier = after.declines.all_changes(before.declines, (key, _, new_time) => {
+    bookings.is_no_later(after.bookings.get((key.0, key.1))?.declined_at, new_time)
+  })
+
+  none_is_made_up = after.bookings.all_changes(before.bookings, (key, old_booking, new_booking) => {
+    declined_at = new_booking?.declined_at
+    declined_at == old_booking?.declined_at
+      or not after.declines.all_changes(before.declines, (decline, _, new_time) => {
+        (decline.0, decline.1) != key or new_time != declined_at
+      })
+  })
+
+  none_is_earlier and none_is_made_up
 }

@@ -29,6 +29,40 @@ test "what an app has posted is kept" {
   expect not is_allowed(before, state => state.bookings.remove(key))
 }
 
+// The rule that's broken if a request that car 7 declined at minute 5 is saved as declined at this
+// minute, and these cars' rows are saved or removed.
+fn broken_by_declines(earliest: Int?, rows: [(Text, Int?)]) -> Text {
+  var before = State {}
+  before.bookings.put(("red", "1"), Booking { declined_at: minute(5) })
+  before.declines.put(("red", "1", "7"), minute(5))
+  broken_by(before, state => {
+    state.bookings.put(("red", "1"), Booking { declined_at: earliest.map(minute) })
+    for (car, declined) in rows {
+      match declined {
+        some(at) => state.declines.put(("red", "1", car), minute(at))
+        none => state.declines.remove(("red", "1", car))
+      }
+    }
+  })
+}
+
+test "a car's earliest decline is kept" {
+  expect broken_by_declines(4, [("7", 4)]) == ""
+  expect broken_by_declines(5, [("7", 6)]) == "a car's earliest decline is kept"
+  expect broken_by_declines(5, [("7", none)]) == "a car's earliest decline is kept"
+  expect broken_by_declines(6, [("8", 6)]) == "what an app has posted is kept"
+  expect broken_by_declines(none, []) == "what an app has posted is kept"
+}
+
+test "a booking has its cars' earliest decline" {
+  rule = "a booking has its cars' earliest decline"
+  expect broken_by_declines(5, [("8", 6)]) == ""
+  expect broken_by_declines(5, [("8", 4)]) == rule
+  expect broken_by_declines(3, [("8", 4)]) == rule
+  expect broken_by_declines(4, []) == rule
+  expect broken_by(State {}, state => state.declines.put(("red", "1", "7"), minute(5))) == rule
+}
+
 const here = Cell { q: 0, r: 0 }
 const there = Cell { q: 1, r: 0 }
 
