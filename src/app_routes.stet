@@ -17,13 +17,21 @@ pub fn add_routes(edit router: http.Router<Text>) {
   router.write("POST /declines", post_decline)
 }
 
-data NewRequest is Json { request: Name, rider: Name, at: Moment, lat: Latitude, lon: Longitude }
+data NewRequest is Json {
+  request: Name,
+  rider: Name,
+  at: Moment,
+  lat: Latitude,
+  lon: Longitude,
+  reports_declines: Bool = false,
+}
+
 data Ending is Json { request: Name, at: Moment }
 data Decline is Json { request: Name, car: Name, at: Moment }
 
 fn post_request(app: App, request: Request, new: NewRequest) -> Response {
   posted = RideRequest { rider: new.rider, at: new.at, cell: grid.cell_at(new.lat, new.lon) }
-  save(app, request, new.request, :requested(posted))
+  save(app, request, new.request, :requested(posted, new.reports_declines))
 }
 
 fn post_cancellation(app: App, request: Request, ending: Ending) -> Response {

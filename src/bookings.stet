@@ -12,17 +12,20 @@ pub data Booking {
 
   // The earliest decline by any car. If that one is too late to count, so are the rest.
   declined_at: Moment? = none,
+
+  // Whether the app has ever said that it posts every decline of this request.
+  reports_declines: Bool = false,
 }
 
 pub type Event =
-  | requested(RideRequest)
+  | requested(request: RideRequest, reports_declines: Bool)
   | canceled(Moment)
   | picked_up(Moment)
   | declined(car: Text, at: Moment)
 
 pub fn Event.time(self) -> Moment {
   match self {
-    :requested(request) => request.at
+    :requested(request, _) => request.at
     :canceled(at) | :picked_up(at) | :declined(_, at) => at
   }
 }
@@ -30,12 +33,17 @@ pub fn Event.time(self) -> Moment {
 // Returns none if the booking is for a different request. Of two cancellations or two pickups, the
 // later one counts, whichever arrives first. Of two declines, it's the earlier.
 pub fn Booking.with_event(self, event: Event) -> Booking? {
-  claim (result is none) == (event is :requested(new) and @request is some(known) and known != new)
+  claim (result is none)
+    == (event is :requested(new, _) and @request is some(known) and known != new)
   claim if result is some(booking) { booking.keeps(self) and booking.keeps(only(event)) }
 
   match event {
-    :requested(request) if @request is some(known) and known != request => none
-    :requested(request) => Booking { ..self, request }
+    :requested(request, _) if @request is some(known) and known != request => none
+    :requested(request, reports_declines) => Booking {
+      ..self,
+      request,
+      reports_declines: reports_declines or @reports_declines,
+    }
     :canceled(at) => Booking { ..self, canceled_at: max(at, @canceled_at else at) }
     :picked_up(at) => Booking { ..self, picked_up_at: max(at, @picked_up_at else at) }
     :declined(_, at) => Booking { ..self, declined_at: min(at, @declined_at else at) }
@@ -44,7 +52,7 @@ pub fn Booking.with_event(self, event: Event) -> Booking? {
 
 spec fn only(event: Event) -> Booking {
   match event {
-    :requested(request) => Booking { request }
+    :requested(request, reports_declines) => Booking { request, reports_declines }
     :canceled(at) => Booking { canceled_at: at }
     :picked_up(at) => Booking { picked_up_at: at }
     :declined(_, at) => Booking { declined_at: at }
@@ -62,6 +70,7 @@ pub fn Booking.keeps(self, earlier: Booking) -> Bool {
     and is_no_earlier(@canceled_at, earlier.canceled_at)
     and is_no_earlier(@picked_up_at, earlier.picked_up_at)
     and is_no_later(@declined_at, earlier.declined_at)
+    and (@reports_declines or not earlier.reports_declines)
 }
 
 fn is_no_earlier(new_time: Moment?, old_time: Moment?) -> Bool {

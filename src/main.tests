@@ -101,6 +101,17 @@ test "a request needs a token, a rider, a real place and a time that has come" {
   })
 }
 
+test "reports_declines is true or false, and a request may be sent again with either" {
+  with_server(() => {
+    expect ask("red", "1", "ann", 0).status() == 204
+    for (value, status) in [("true", 204), ("false", 204), (`"yes"`, 400), ("null", 400)] {
+      fields = `{"request":"1","rider":"ann","at":"2027-03-01T00:00:00Z","lat":1.284,"lon":103.851,`
+      expect client("red").post("/requests", fields + `"reports_declines":` + value + "}").status()
+        == status
+    }
+  })
+}
+
 test "a cancellation or a pickup may arrive before its request" {
   with_server(() => {
     expect cancel("red", "1", 5).status() == 202 and pick_up("red", "2", 9).status() == 202

@@ -55,7 +55,7 @@ fn posted_today(history: [Ride]) -> State {
   var state = State {}
   for id, ride in history {
     key = ("red", id.zero_pad(4))
-    _ = rides.record(edit state, key, :requested(ride.request()))
+    _ = rides.record(edit state, key, :requested(ride.request(), false))
     if ride.canceled is some(at) { _ = rides.record(edit state, key, :canceled(minute(at))) }
     if ride.picked_up is some(at) { _ = rides.record(edit state, key, :picked_up(minute(at))) }
   }

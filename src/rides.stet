@@ -33,7 +33,7 @@ pub fn record(edit state: State, key: BookingKey, event: Event) -> Booking {
 
   // A cancellation, a pickup, a decline or a repeat is never refused.
   claim if fails {
-    event is :requested(request) and (old state).bookings.row(key)?.request != request
+    event is :requested(request, _) and (old state).bookings.row(key)?.request != request
   }
 
   // Nor is a new request, unless its trip has had more cars than a person could take.

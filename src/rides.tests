@@ -3,8 +3,8 @@ import ./grid { Cell }
 
 fn minute(n: Int) -> Moment { Moment.epoch() + n * 1m }
 
-fn requested(rider: Str, at: Int, q: Int = 0) -> Event {
-  :requested(RideRequest { rider, at: minute(at), cell: Cell { q, r: 0 } })
+fn requested(rider: Str, at: Int, q: Int = 0, reports_declines: Bool = false) -> Event {
+  :requested(RideRequest { rider, at: minute(at), cell: Cell { q, r: 0 } }, reports_declines)
 }
 
 fn post(edit state: State, id: Int, event: Event) { _ = record(edit state, ("red", "{id}"), event) }
@@ -37,6 +37,15 @@ test "each car's earliest decline is saved, and the booking has the earliest of 
   expect state.declines.all().to_list()
     == [(("red", "1", "7"), minute(4)), (("red", "1", "8"), minute(5))]
   expect state.bookings.get(("red", "1")) == Booking { declined_at: minute(4) }
+}
+
+test "a request reports its declines if any post of it says so" {
+  var state = State {}
+  (first, second) = (each(false, true), each(false, true))
+  post(edit state, 1, requested("ann", 0, reports_declines: first))
+  post(edit state, 1, requested("ann", 0, reports_declines: second))
+  expect post(edit state, 1, requested("bo", 0, reports_declines: true)) fails Refusal.id_reused
+  expect state.bookings.get(("red", "1"))?.reports_declines == (first or second)
 }
 
 // Saves these requests, earliest first, and folds them just once, since that's much faster.

@@ -27,6 +27,9 @@ test "what an app has posted is kept" {
 
   expect not is_allowed(before, state => state.bookings.put(key, Booking { canceled_at: at }))
   expect not is_allowed(before, state => state.bookings.remove(key))
+
+  before.bookings.put(key, Booking { reports_declines: true })
+  expect not is_allowed(before, state => state.bookings.put(key, Booking {}))
 }
 
 // The rule that's broken if a request that car 7 declined at minute 5 is saved as declined at this
