@@ -136,5 +136,7 @@ fn attempt_of(booking: Booking) -> Attempt {
     cell: request.cell,
     canceled_at: booking.canceled_at,
     picked_up_at: booking.picked_up_at,
+    declined_at: booking.declined_at,
+    reports_declines: booking.reports_declines,
   }
 }

@@ -115,14 +115,28 @@ test "it takes both the requests and the pickups to make a trip too long" {
 
 // Times are in steps of 10 minutes, so that ties and exact deadlines are common.
 type Step = Int where 0 <= it <= 24
-data Story { is_ann: Bool, at: Step, canceled_after: Step?, picked_up_after: Step? }
+
+data Story {
+  is_ann: Bool,
+  at: Step,
+  canceled_after: Step?,
+  picked_up_after: Step?,
+  declined_after: Step?,
+  is_flagged_later: Bool,
+}
 
 // Each event, with its request's id.
 fn events_of(stories: [Story]) -> List<(Int, Event)> {
   var events = List<(Int, Event)>()
   for id, story in stories {
     at = story.at * 10
-    events.push((id, requested(if story.is_ann { "ann" } else { "anna" }, at, q: id)))
+    rider: Str = if story.is_ann { "ann" } else { "anna" }
+    events.push((id, requested(rider, at, q: id)))
+    if story.is_flagged_later {
+      events.push((id, requested(rider, at, q: id, reports_declines: true)))
+    }
+
+    if story.declined_after is some(n) { events.push((id, :declined("7", minute(at + n * 5 - 5)))) }
     if story.canceled_after is some(n) { events.push((id, :canceled(minute(at + n * 5 - 5)))) }
     if story.picked_up_after is some(n) { events.push((id, :picked_up(minute(at + n * 4 - 4)))) }
   }

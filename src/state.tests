@@ -161,6 +161,21 @@ test "news of a request can't leave its trip as it was" {
   expect is_allowed(with_three_trips(), state => ask(edit state, "ann", 0, canceled: 30))
 }
 
+test "a trip says just what its requests do about declines" {
+  expect broken_by_first(Trip { ..trip_of(10, 70), has_decline: true }) == not_folded
+  expect broken_by_first(Trip { ..trip_of(10, 70), reports_declines: true }) == not_folded
+
+  for (has_decline, expected) in [(true, ""), (false, not_folded)] {
+    broken = broken_by(with_three_trips(), state => {
+      _ = state.bookings.update(("red", "bo0"), booking => { booking.declined_at = minute(1) })
+      state.declines.put(("red", "bo0", "7"), minute(1))
+      put_trip(edit state, "bo", Trip { ..trip_of(0, 60), has_decline })
+    })
+
+    expect broken == expected
+  }
+}
+
 test "two trips can't be stored as one" {
   broken = broken_by(with_three_trips(), state => {
     state.trips.remove((minute(100), "ann"))

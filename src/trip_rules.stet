@@ -65,6 +65,8 @@ fn StoredTrip.matches_its_requests(self, state: State) -> Bool {
       cell: request.cell,
       canceled_at: booking.canceled_at,
       picked_up_at: booking.picked_up_at,
+      declined_at: booking.declined_at,
+      reports_declines: booking.reports_declines,
     })
   }
 

@@ -3,7 +3,8 @@ part trip_pieces
 
 import ./grid { Cell }
 
-// Raise this with any change to what `fold` returns, so that the stored trips are recounted.
+// Raise this with any change to what `fold` returns for requests that are already saved, so that
+// the stored trips are recounted.
 pub const rules_version = 2
 
 // A request that's neither canceled nor picked up is taken to have ended after this long.
@@ -11,6 +12,9 @@ const request_lifetime = 30m
 
 // A later cancellation is an app clearing out its stale requests, and not a rider who still waited.
 const longest_wait_to_cancel = 1h
+
+// A request that gets no answer can be declined for this long.
+const longest_wait_to_decline = 1h
 
 // How long after their last request has ended a rider may still try again.
 const patience = 30m
@@ -24,24 +28,43 @@ pub data Attempt {
   cell: Cell,
   canceled_at: Moment? = none,
   picked_up_at: Moment? = none,
+  declined_at: Moment? = none,  // The earliest, if several cars declined.
+  reports_declines: Bool = false,
+}
+
+// When the rider gave up, or none if the request counts as unanswered.
+fn Attempt.gave_up_at(self) -> Moment? {
+  cancellation = try @canceled_at
+  if cancellation <= @at + longest_wait_to_cancel { max(cancellation, @at) } else { none }
 }
 
 // Until when another request counts as a retry of this one. An ending that's dated before its
 // request still counts, as if it had come at once.
 fn Attempt.closes_at(self) -> Moment {
   if @picked_up_at is some(pickup) { return max(pickup, @at) + pickup_grace }
-
-  ended_at = match @canceled_at {
-    some(cancellation) if cancellation <= @at + longest_wait_to_cancel => max(cancellation, @at)
-    else => @at + request_lifetime
-  }
-
-  ended_at + patience
+  (@gave_up_at() else (@at + request_lifetime)) + patience
 }
+
+// Whether a decline of this request that's dated then came while the rider may have been waiting.
+pub fn Attempt.counts_decline(self, time: Moment) -> Bool {
+  claim result == @is_in_time(time)
+
+  time <= (@gave_up_at() else (@at + longest_wait_to_decline))
+}
+
+fn Attempt.has_decline(self) -> Bool { @declined_at is some(time) and @counts_decline(time) }
 
 // A trip has all of its rider's requests from `started_at` through `closes_at`, wherever they were
 // made: a rider who walks to a main road and tries again there still wants one ride.
-pub data Trip { started_at: Moment, cell: Cell, closes_at: Moment, requests: Int, pickups: Int }
+pub data Trip {
+  started_at: Moment,
+  cell: Cell,
+  closes_at: Moment,
+  requests: Int,
+  pickups: Int,
+  has_decline: Bool = false,       // Whether any of its requests has one that counts.
+  reports_declines: Bool = false,  // Whether each of its requests reports its declines.
+}
 
 pub type Outcome = served | abandoned | open
 
@@ -53,6 +76,21 @@ pub fn Trip.outcome(self, now: Moment) -> Outcome {
   if @pickups > 0 { :served } else if now <= @closes_at { :open } else { :abandoned }
 }
 
+// Why a trip was abandoned, as far as the apps have said.
+pub type Reason = declined | no_car | unexplained
+
+// Returns none for a trip that's served or open.
+pub fn Trip.reason(self, now: Moment) -> Reason? {
+  claim (result is none) == (@pickups > 0 or now <= @closes_at)
+  claim if result is some(reason) {
+    (reason is :declined) == @has_decline
+      and (reason is :no_car) == (@reports_declines and not @has_decline)
+  }
+
+  if @outcome(now) is not :abandoned { return none }
+  if @has_decline { :declined } else if @reports_declines { :no_car } else { :unexplained }
+}
+
 fn Trip.starting_with(first: Attempt) -> Trip {
   Trip {
     started_at: first.at,
@@ -60,6 +98,8 @@ fn Trip.starting_with(first: Attempt) -> Trip {
     closes_at: first.closes_at(),
     requests: 1,
     pickups: if first.picked_up_at is none { 0 } else { 1 },
+    has_decline: first.has_decline(),
+    reports_declines: first.reports_declines,
   }
 }
 
@@ -78,6 +118,8 @@ fn Trip.with_retry(self, retry: Attempt) -> Trip {
     closes_at,
     requests: @requests + 1,
     pickups: if is_pickup { @pickups + 1 } else { @pickups },
+    has_decline: @has_decline or retry.has_decline(),
+    reports_declines: @reports_declines and retry.reports_declines,
   }
 }
 
@@ -103,6 +145,18 @@ spec fn Attempt.deadline(self) -> Moment {
     (none, some(cancellation)) if cancellation - @at <= 1h => max(cancellation, @at) + 30m
     (none, _) => @at + 1h
   }
+}
+
+// Whether a decline with this date counts, in README.md's terms.
+pub spec fn Attempt.is_in_time(self, decline: Moment) -> Bool {
+  match @canceled_at {
+    some(cancellation) if cancellation - @at <= 1h => decline <= cancellation or decline <= @at
+    else => decline - @at <= 1h
+  }
+}
+
+spec fn Attempt.was_declined_in_time(self) -> Bool {
+  @declined_at is some(time) and @is_in_time(time)
 }
 
 // Only a wait for a car that did come can explain a trip that's open long after its request.
@@ -234,6 +288,18 @@ pub fn fold(attempts: [Attempt]) -> List<Trip> {
         any earlier in attempts[..i] { trip.covers(earlier) and earlier.may_hold_until(attempt.at) }
       }
     }
+  }
+
+  // A decline stays with its request, and one request that doesn't report them leaves it unknown
+  // whether the trip had any.
+  claim every trip in result {
+    trip.has_decline
+      == any attempt in attempts { trip.covers(attempt) and attempt.was_declined_in_time() }
+  }
+
+  claim every trip in result {
+    trip.reports_declines
+      == every attempt in attempts { not trip.covers(attempt) or attempt.reports_declines }
   }
 
   // So trip_pieces.stet's proofs are about this function.

@@ -67,3 +67,41 @@ test "a request just after a pickup is a stray retry, and a later one is a new t
 test "a rider who is still waiting for a second car isn't unmet" {
   expect summary([asked(0, picked_up: 40), asked(1, picked_up: 5), asked(30)]) == [(0, 3, :served)]
 }
+
+fn Attempt.declined(self, at: Moment) -> Attempt { Attempt { ..self, declined_at: at } }
+fn Attempt.flagged(self) -> Attempt { Attempt { ..self, reports_declines: true } }
+
+// Each trip's reason, a day later.
+fn reasons(attempts: [Attempt]) -> List<Reason?> {
+  fold(attempts).map(trip => trip.reason(minute(1440)))
+}
+
+test "a decline counts until its request is canceled, or for an hour if that got no answer" {
+  for (attempt, last_minute) in [
+    (asked(0, canceled: 5), 5),
+    (asked(0), 60),
+    (asked(0, canceled: 60), 60),
+    (asked(0, canceled: 61), 60),
+    (asked(0, canceled: 100_000_000), 60),
+    (asked(0, canceled: -100), 0),
+  ] {
+    expect reasons([attempt.declined(minute(-1_000))]) == [:declined]
+    expect reasons([attempt.declined(minute(last_minute))]) == [:declined]
+    expect reasons([attempt.declined(minute(last_minute) + 1us)]) == [:unexplained]
+  }
+}
+
+test "one decline makes a trip declined, but it had no car only if every request would have said" {
+  expect reasons([asked(0).flagged(), asked(1).declined(minute(2)), asked(2)]) == [:declined]
+  expect reasons([asked(0).flagged(), asked(1).flagged()]) == [:no_car]
+  expect reasons([asked(0).flagged(), asked(1)]) == [:unexplained]
+  expect reasons([asked(0), asked(1).flagged()]) == [:unexplained]
+
+  // A retry doesn't give the first request's cars any longer.
+  expect reasons([asked(0, canceled: 2).declined(minute(4)), asked(3)]) == [:unexplained]
+}
+
+test "a served or open trip has no reason" {
+  expect reasons([asked(0).declined(minute(1)), asked(2, picked_up: 5)]) == [none]
+  expect fold([asked(0).flagged().declined(minute(1))])[0].reason(minute(60)) is none
+}
