@@ -7,7 +7,7 @@ import server/access_test { Customer }
 import server/request_search
 import server/scenarios { Reply, TestClient, anonymous, as_user, kill, start, wait }
 import server/two_worlds
-import ./model { Day, Ride, Sighting, Spot }
+import ./model { Day, Decline, Ride, Sighting, Spot }
 
 with scenarios
 
@@ -38,8 +38,16 @@ data Place { lat: F64, lon: F64 }
 const downtown = Place { lat: 1.2840, lon: 103.8510 }
 const airport = Place { lat: 1.3570, lon: 103.9880 }
 
-fn ask(app: Str, id: Str, rider: Str, minute: Int, place: Place = downtown) -> Reply {
-  body = json.object().put("request", id).put("rider", rider).put("at", at(minute))
+fn ask(
+  app: Str,
+  id: Str,
+  rider: Str,
+  minute: Int,
+  place: Place = downtown,
+  is_flagged: Bool = false,
+) -> Reply {
+  var body = json.object().put("request", id).put("rider", rider).put("at", at(minute))
+  if is_flagged { body = body.put("reports_declines", true) }
   client(app).post("/requests", body.put("lat", place.lat).put("lon", place.lon).finish())
 }
 
@@ -286,8 +294,16 @@ fn local(time_of_day: Str) -> Text { "2026-12-01T{time_of_day}+08:00" }
 
 const across_town = Place { lat: 1.35, lon: 103.98 }
 
-fn ask_at(time_of_day: Str, id: Str, rider: Str, place: Place = downtown, app: Str = "red") {
-  body = json.object().put("request", id).put("rider", rider).put("at", local(time_of_day))
+fn ask_at(
+  time_of_day: Str,
+  id: Str,
+  rider: Str,
+  place: Place = downtown,
+  app: Str = "red",
+  reports_declines: Bool? = none,
+) {
+  var body = json.object().put("request", id).put("rider", rider).put("at", local(time_of_day))
+  if reports_declines is some(flag) { body = body.put("reports_declines", flag) }
   reply = client(app).post("/requests", body.put("lat", place.lat).put("lon", place.lon).finish())
   expect reply.status() == 204
 }
@@ -297,8 +313,13 @@ fn end_at(time_of_day: Str, path: Str, id: Str, app: Str = "red", status: Int = 
   expect client(app).post(path, body.finish()).status() == status
 }
 
-fn local_report(path: Str) -> Reply {
-  client("planner").get("{path}?from=2026-11-30T16:00:00Z&to=2026-12-01T16:00:00Z")
+fn decline_at(time_of_day: Str, id: Str, car: Str, app: Str = "red", status: Int = 204) {
+  body = json.object().put("request", id).put("car", car).put("at", local(time_of_day))
+  expect client(app).post("/declines", body.finish()).status() == status
+}
+
+fn local_report(path: Str, name: Str = "planner") -> Reply {
+  client(name).get("{path}?from=2026-11-30T16:00:00Z&to=2026-12-01T16:00:00Z")
 }
 
 data Counts { requests: Int, served: Int = 0, abandoned: Int = 0 }
@@ -390,6 +411,113 @@ test "a served trip takes retries for ten minutes after its pickup, and they add
     ask_at("18:15:01", "3", "ann", across_town)
     expect local_counts()
       == [Counts { requests: 2, served: 1 }, Counts { requests: 1, abandoned: 1 }]
+  })
+}
+
+// The declined, no_car and unexplained trips at this path in a reply.
+fn reasons(reply: Reply, path: Str) -> (Int, Int, Int) {
+  (
+    reply.int_at("{path}.declined"),
+    reply.int_at("{path}.no_car"),
+    reply.int_at("{path}.unexplained"),
+  )
+}
+
+// Each cell's for the day, from west to east.
+fn local_reasons() -> List<(Int, Int, Int)> {
+  reply = local_report("/cells")
+  List.filled_by(reply.int_at("cells.size"), i => reasons(reply, "cells.{i}"))
+}
+
+test "a decline counts if it's dated no later than its request's cancellation" {
+  (declines, expected): (List<Text>, (Int, Int, Int)) = each(
+    (["18:05:00"], (1, 0, 0)),
+    (["17:59:00"], (1, 0, 0)),
+    (["18:05:01"], (0, 1, 0)),
+    (["18:04:00", "18:06:00"], (1, 0, 0)),
+    (["18:06:00", "18:04:00"], (1, 0, 0)),
+  )
+
+  with_server(() => {
+    ask_at("18:00:00", "1", "ann", reports_declines: true)
+    end_at("18:05:00", "/cancellations", "1")
+    for declined in declines { decline_at(declined, "1", "7") }
+    expect local_reasons() == [expected]
+  })
+}
+
+test "a request that got no answer can be declined for an hour, and not a second longer" {
+  is_swept = each(false, true)
+  (declined, expected) = each(("19:00:00", (1, 0, 0)), ("19:00:01", (0, 1, 0)))
+  with_server(() => {
+    ask_at("18:00:00", "1", "ann", reports_declines: true)
+    if is_swept { end_at("22:00:00", "/cancellations", "1") }
+    decline_at(declined, "1", "7")
+    expect local_reasons() == [expected]
+  })
+}
+
+test "a decline that was too late counts once a later cancellation arrives" {
+  canceled = each("18:10:00", "22:00:00")
+  with_server(() => {
+    ask_at("18:00:00", "1", "ann")
+    end_at("18:05:00", "/cancellations", "1")
+    decline_at("18:10:00", "1", "7")
+    expect local_reasons() == [(0, 0, 1)]
+    end_at(canceled, "/cancellations", "1")
+    expect local_reasons() == [(1, 0, 0)]
+  })
+}
+
+test "a retry's decline on another app counts for the trip, until a car comes" {
+  with_server(() => {
+    ask_at("18:00:00", "1", "di", reports_declines: true)
+    end_at("18:02:00", "/cancellations", "1")
+    ask_at("18:20:00", "1", "di", across_town, app: "blue")
+    expect local_counts() == [Counts { requests: 2, abandoned: 1 }]
+    expect local_reasons() == [(0, 0, 1)]
+    decline_at("18:21:00", "1", "9", app: "blue")
+    expect local_reasons() == [(1, 0, 0)]
+    end_at("18:30:00", "/pickups", "1", app: "blue")
+    expect local_counts() == [Counts { requests: 2, served: 1 }]
+    expect local_reasons() == [(0, 0, 0)]
+  })
+}
+
+test "a decline stays with its request when late news splits their trip" {
+  with_server(() => {
+    ask_at("08:00:00", "1", "ann")
+    ask_at("08:50:00", "2", "ann", across_town)
+    decline_at("08:51:00", "2", "7")
+    expect local_counts() == [Counts { requests: 2, abandoned: 1 }]
+    expect local_reasons() == [(1, 0, 0)]
+    end_at("08:05:00", "/cancellations", "1")
+    expect local_counts() == List.filled(2, Counts { requests: 1, abandoned: 1 })
+    expect local_reasons() == [(0, 0, 1), (1, 0, 0)]
+  })
+}
+
+test "a trip that's still open isn't counted as declined" {
+  with_server(() => {
+    expect ask("red", "1", "ann", 539).status() == 204
+    expect decline("red", "1", "7", 539).status() == 204
+    cells = report("planner", "/cells")
+    expect outcomes(cells, "cells.0") == (0, 0, 1) and reasons(cells, "cells.0") == (0, 0, 0)
+  })
+}
+
+test "declines and reports_declines change nothing that an analyst sees" {
+  with_server(() => {
+    for i in 0..10 { ask_at("18:01:00", "{i}", "rider{i}") }
+    before = local_report("/totals", "analyst")
+    expect before.int_at("districts.size") == 1 and not before.contains("declined")
+    for i in 0..10 {
+      ask_at("18:01:00", "{i}", "rider{i}", reports_declines: true)
+    }
+
+    expect local_report("/totals", "analyst").body == before.body
+    for i in 0..10 { decline_at("18:02:00", "{i}", "7") }
+    expect local_report("/totals", "analyst").body == before.body
   })
 }
 
@@ -598,6 +726,18 @@ data Group {
   canceled_after: Few?,
   cancels_late: Bool,  // This moves the cancellation to around an hour after the request.
   picked_up_after: Few?,
+  refusals: Refusals = [],
+  is_flagged: Bool = false,
+}
+
+// A car that declines some of a group's riders, from just before their request, or around an hour
+// after it.
+data Refusal { is_first_car: Bool, skips_riders: Bool, after: Few, is_late: Bool }
+type Refusals = List<Refusal> where it.size <= 2
+
+fn Refusal.of_request_at(self, asked: Int) -> Decline {
+  from = if @is_late { min(asked + 54, 516) } else { asked - 2 }
+  Decline { car: if @is_first_car { "1" } else { "2" }, minute: from + @after * 2 }
 }
 
 type Groups = List<Group> where it.size <= 10
@@ -616,6 +756,10 @@ fn rides_of(groups: [Group]) -> List<Ride> {
         asked,
         canceled: group.canceled_after.map(steps => cancels_from + steps * 2),
         picked_up: group.picked_up_after.map(steps => asked + steps * 2),
+        declines: group.refusals
+          .filter(it => n % 2 == 0 or not it.skips_riders)
+          .map(it => it.of_request_at(asked)),
+        is_flagged: group.is_flagged,
       })
     }
   }
@@ -668,16 +812,25 @@ fn post_sighting(seen: Sighting) -> Reply {
   drive(seen.car.1, seen.minute, seen.availability, seen.spot.place(), fleet: seen.car.0)
 }
 
+// A flagged request is also posted without its flag.
 fn post_in_any_order(rides: [Ride]) {
-  var unsent = List.filled_by(rides.size * 3, i => i)
+  var unsent = List.filled_by(rides.size * 6, i => i)
   while not unsent.is_empty() {
     next = Sim.below(unsent.size)
-    (ride, kind) = (rides[unsent[next] / 3], unsent[next] % 3)
+    (ride, kind) = (rides[unsent[next] / 6], unsent[next] % 6)
     if Sim.below(5) < 4 { _ = unsent.swap_remove(next) }
     reply = match kind {
       0 => ask(ride.app, ride.id, ride.rider, ride.asked, ride.spot.place())
       1 => cancel(ride.app, ride.id, ride.canceled else continue)
-      else => pick_up(ride.app, ride.id, ride.picked_up else continue)
+      2 => pick_up(ride.app, ride.id, ride.picked_up else continue)
+      3 => {
+        if not ride.is_flagged { continue }
+        ask(ride.app, ride.id, ride.rider, ride.asked, ride.spot.place(), is_flagged: true)
+      }
+      else => {
+        Decline { car, minute } = ride.declines.get(kind - 4) else continue
+        decline(ride.app, ride.id, car, minute)
+      }
     }
 
     expect reply.status() is 202 | 204
@@ -724,7 +877,12 @@ fn named(prefix: Str, rides: [Ride]) -> List<Ride> {
 }
 
 fn post_ride(ride: Ride) {
-  expect ask(ride.app, ride.id, ride.rider, ride.asked, ride.spot.place()).status() == 204
+  expect ask(ride.app, ride.id, ride.rider, ride.asked, ride.spot.place(), ride.is_flagged).status()
+    == 204
+  for it in ride.declines {
+    expect decline(ride.app, ride.id, it.car, it.minute).status() == 204
+  }
+
   if ride.canceled is some(minute) { expect cancel(ride.app, ride.id, minute).status() == 204 }
   if ride.picked_up is some(minute) { expect pick_up(ride.app, ride.id, minute).status() == 204 }
 }

@@ -27,7 +27,11 @@ pub data Ride {
   asked: Int,
   canceled: Int?,
   picked_up: Int?,
+  declines: List<Decline>,
+  is_flagged: Bool,
 }
+
+pub data Decline { car: Text, minute: Int }
 
 // `car` is a fleet and its id for the car.
 pub data Sighting { car: (Text, Text), minute: Int, spot: Spot, availability: Text }
@@ -112,6 +116,35 @@ fn Day.figures(self, spots: [Spot], from: Int, to: Int) -> Figures {
   }
 }
 
+// The cars whose declines of this ride count, each with its app.
+fn Ride.declining_cars(self) -> List<(Text, Text)> {
+  var limit = @asked + 60
+  if @canceled is some(minute) and minute < limit { limit = minute }
+  @declines.filter(it => it.minute <= limit or it.minute <= @asked).map(it => (@app, it.car))
+}
+
+fn Day.abandoned_in(self, spots: [Spot], from: Int, to: Int) -> List<List<Ride>> {
+  @trips_in(spots, from, to)
+    .filter(trip => trip.all(ride => ride.picked_up is none) and deadline(trip) <= now)
+}
+
+data Why is Json { declined: Int = 0, no_car: Int = 0, unexplained: Int = 0 }
+
+fn Day.why(self, spots: [Spot], from: Int, to: Int) -> Why {
+  var why = Why {}
+  for trip in @abandoned_in(spots, from, to) {
+    if trip.any(ride => not ride.declining_cars().is_empty()) {
+      why.declined += 1
+    } else if trip.all(ride => ride.is_flagged) {
+      why.no_car += 1
+    } else {
+      why.unexplained += 1
+    }
+  }
+
+  why
+}
+
 data Hexagon is Json { q: Int, r: Int }
 data Center is Json { lat: F64, lon: F64 }
 
@@ -122,7 +155,7 @@ fn center(cell: (Int, Int)) -> Center {
   Center { lat: r * (750.0 / 111_195.0), lon: (q + r / 2.0) * (F64(3).sqrt() * 500.0 / 111_195.0) }
 }
 
-data CellRow is Json { cell: Hexagon, center: Center, figures: Flat<Figures> }
+data CellRow is Json { cell: Hexagon, center: Center, figures: Flat<Figures>, why: Flat<Why> }
 
 fn Day.cell_rows(self, spots: [Spot], from: Int, to: Int) -> List<CellRow> {
   spots
@@ -131,6 +164,7 @@ fn Day.cell_rows(self, spots: [Spot], from: Int, to: Int) -> List<CellRow> {
       cell: hexagon(spot.cell),
       center: center(spot.cell),
       figures: Flat(@figures([spot], from, to)),
+      why: Flat(@why([spot], from, to)),
     })
 }
 
@@ -144,6 +178,7 @@ data AreaRow is Json {
   to: Moment,
   cause: Text,
   figures: Flat<Figures>,
+  why: Flat<Why>,
   cells: List<CellRow>,
 }
 
@@ -182,6 +217,7 @@ pub fn Day.shortages(self, from: Int, to: Int) -> Text {
           "lacking_cars"
         },
         figures: Flat(figures),
+        why: Flat(@why(run, slot, slot + 15)),
         cells: @cell_rows(run, slot, slot + 15),
       })
     }

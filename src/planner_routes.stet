@@ -9,14 +9,14 @@ import ./periods { Period, slot_length }
 import ./rows
 import ./shortages { Cause }
 import ./state { database, State }
-import ./tallies { Figure, Tally, Totals, share, tally_at }
+import ./tallies { Figure, Reasons, Tally, Totals, share, tally_at }
 
 pub fn add_routes(edit router: http.Router<Text>) {
   router.read("GET /cells", list_cells)
   router.read("GET /shortages", list_shortages)
 }
 
-data CellTotals is Json { cell: Cell, center: Point, totals: Flat<Totals> }
+data CellTotals is Json { cell: Cell, center: Point, totals: Flat<Totals>, reasons: Flat<Reasons> }
 data CellsReport is Json { cells: List<CellTotals> }
 
 fn list_cells(_: Planner, request: Request, period: Period) -> CellsReport {
@@ -29,6 +29,7 @@ data Shortage is Json {
   to: Moment,
   cause: Cause,
   totals: Flat<Totals>,
+  reasons: Flat<Reasons>,
   cells: List<CellTotals>,
 }
 
@@ -54,6 +55,7 @@ fn shortages_in(state: State, slot: Moment, now: Moment) -> List<Shortage> {
     to: slot + slot_length,
     cause: area.cause,
     totals: Flat(area.total().totals()),
+    reasons: Flat(area.total().reasons()),
     cells: cell_totals(area.by_cell),
   })
 }
@@ -135,7 +137,9 @@ fn cell_totals(by_cell: Map<Cell, Tally>) -> List<CellTotals> {
   // Each cell gets one row, with its own totals.
   claim result.size == by_cell.size
   claim every cell, counted in by_cell {
-    any row in result { row.cell == cell and row.totals.value.shows(counted) }
+    any row in result {
+      row.cell == cell and row.totals.value.shows(counted) and row.reasons.value.shows(counted)
+    }
   }
 
   by_cell
@@ -143,6 +147,7 @@ fn cell_totals(by_cell: Map<Cell, Tally>) -> List<CellTotals> {
       cell,
       center: cell.center(),
       totals: Flat(counted.totals()),
+      reasons: Flat(counted.reasons()),
     })
     .sorted_by(row => row.cell)
 }

@@ -9,9 +9,15 @@ pub data Tally {
   abandoned: Int = 0,
   open: Int = 0,
   idle: Duration = 0s,
+
+  // These are among the abandoned trips, and the rest of those are unexplained.
+  declined: Int = 0,
+  no_car: Int = 0,
 }
 
 pub fn Tally.trips(self) -> Int { @served + @abandoned + @open }
+
+pub fn Tally.unexplained(self) -> Int { @abandoned - @declined - @no_car }
 
 pub fn Tally.add_trip(edit self, trip: Trip, now: Moment) {
   @requests += trip.requests
@@ -20,10 +26,16 @@ pub fn Tally.add_trip(edit self, trip: Trip, now: Moment) {
     :abandoned => @abandoned += 1
     :open => @open += 1
   }
+
+  match trip.reason(now) {
+    some(:declined) => @declined += 1
+    some(:no_car) => @no_car += 1
+    some(:unexplained) | none => {}
+  }
 }
 
 // Lets one claim speak of all of a tally's counts.
-pub type Figure = requests | served | abandoned | open
+pub type Figure = requests | served | abandoned | open | declined | no_car | unexplained
 
 pub spec fn Tally.figure(self, figure: Figure) -> Int {
   match figure {
@@ -31,16 +43,28 @@ pub spec fn Tally.figure(self, figure: Figure) -> Int {
     :served => @served
     :abandoned => @abandoned
     :open => @open
+    :declined => @declined
+    :no_car => @no_car
+    :unexplained => @abandoned - @declined - @no_car
   }
 }
 
-// What a trip adds to a figure: its requests, and one to just one of the other three.
+// What a trip adds to a figure: its requests, one to its outcome, and one to its reason if it's
+// abandoned.
 pub spec fn share(trip: Trip, figure: Figure, now: Moment) -> Int {
   match (figure, trip.outcome(now)) {
     (:requests, _) => trip.requests
     (:served, :served) | (:abandoned, :abandoned) | (:open, :open) => 1
+    (:declined, :abandoned) if trip.has_decline => 1
+    (:no_car, :abandoned) if not trip.has_decline and trip.reports_declines => 1
+    (:unexplained, :abandoned) if not trip.has_decline and not trip.reports_declines => 1
     else => 0
   }
+}
+
+pub proof fn only_an_abandoned_trip_has_a_reason_and_just_one(trip: Trip, now: Moment) {
+  claim share(trip, :declined, now) + share(trip, :no_car, now) + share(trip, :unexplained, now)
+    == if trip.pickups <= 0 and now > trip.closes_at { 1 } else { 0 }
 }
 
 // A cell that isn't listed has nothing.
@@ -107,6 +131,8 @@ pub fn sum(parts: [Tally]) -> Tally {
     abandoned: parts.sum(part => part.abandoned),
     open: parts.sum(part => part.open),
     idle: parts.sum(part => part.idle.micros()) * 1us,
+    declined: parts.sum(part => part.declined),
+    no_car: parts.sum(part => part.no_car),
   }
 }
 
@@ -140,4 +166,18 @@ pub fn Tally.totals(self) -> Totals {
     open: @open,
     idle_car_minutes: Minutes.units(@idle / 6s),  // Whole tenths of a minute.
   }
+}
+
+// What planners are sent beside a tally's totals, and analysts aren't.
+pub data Reasons is Json { declined: Int, no_car: Int, unexplained: Int }
+
+pub spec fn Reasons.shows(self, tally: Tally) -> Bool {
+  (@declined, @no_car) == (tally.declined, tally.no_car)
+    and @declined + @no_car + @unexplained == tally.abandoned
+}
+
+pub fn Tally.reasons(self) -> Reasons {
+  claim result.shows(self)
+
+  Reasons { declined: @declined, no_car: @no_car, unexplained: @unexplained() }
 }
