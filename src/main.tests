@@ -521,6 +521,76 @@ test "declines and reports_declines change nothing that an analyst sees" {
   })
 }
 
+fn drive_at(time_of_day: Str, availability: Str) {
+  body =
+    json.object().put("car", "1").put("at", local(time_of_day)).put("availability", availability)
+  reply = client("taxis")
+    .post("/positions", body.put("lat", downtown.lat).put("lon", downtown.lon).finish())
+  expect reply.status() == 204
+}
+
+// The day has one area, which is downtown from 18:00 to 18:15.
+fn expect_area(counts: (Int, Int, Int), cause: Str, basis: Str) {
+  day = local_report("/shortages")
+  expect day.int_at("areas.size") == 1
+  expect day.text_at("areas.0.from") == "2026-12-01T10:00:00.000Z"
+  expect day.text_at("areas.0.to") == "2026-12-01T10:15:00.000Z"
+  expect reasons(day, "areas.0") == counts and reasons(day, "areas.0.cells.0") == counts
+  expect day.text_at("areas.0.cause") == cause and day.text_at("areas.0.basis") == basis
+}
+
+test "declines show that cars declined, with no positions and in any order" {
+  (is_declined_first, cys_app) = (each(false, true), each("red", "blue"))
+  with_server(() => {
+    for (rider, app) in [("ann", "red"), ("bo", "red"), ("cy", cys_app)] {
+      if is_declined_first {
+        for _ in 0..2 { decline_at("18:02:00", rider, "7", app: app, status: 202) }
+      }
+
+      ask_at("18:01:00", rider, rider, app: app)
+      if not is_declined_first { decline_at("18:02:00", rider, "7", app: app) }
+    }
+
+    expect local_counts() == [Counts { requests: 3, abandoned: 3 }]
+    expect local_reasons() == [(3, 0, 0)]
+    expect_area((3, 0, 0), "cars_declined", "reported")
+  })
+}
+
+test "an idle car isn't blamed once the app says that nobody declined" {
+  with_server(() => {
+    for rider in ["ann", "bo", "cy"] { ask_at("18:01:00", rider, rider) }
+    for reported in ["18:00:00", "18:05:00", "18:10:00"] { drive_at(reported, "idle") }
+    expect local_report("/shortages").json_at("areas.0.idle_car_minutes") == "10.0"
+    expect_area((0, 0, 3), "cars_declined", "guessed")
+
+    for flag in [true, false] {
+      for rider in ["ann", "bo", "cy"] { ask_at("18:01:00", rider, rider, reports_declines: flag) }
+      expect_area((0, 3, 0), "lacking_cars", "reported")
+    }
+  })
+}
+
+test "an area's cause and its basis follow each piece of news" {
+  with_server(() => {
+    for n in 1..=6 {
+      ask_at("18:01:00", "{n}", "{n}", reports_declines: n is 3 | 4)
+    }
+
+    for (id, car) in [("1", "7"), ("2", "7"), ("2", "8")] { decline_at("18:02:00", id, car) }
+    expect_area((2, 2, 2), "lacking_cars", "guessed")
+    drive_at("18:00:00", "idle")
+    drive_at("18:05:00", "busy")
+    expect_area((2, 2, 2), "cars_declined", "guessed")
+    ask_at("18:01:00", "5", "5", reports_declines: true)
+    expect_area((2, 3, 1), "cars_declined", "guessed")
+    ask_at("18:01:00", "6", "6", reports_declines: true)
+    expect_area((2, 4, 0), "lacking_cars", "reported")
+    decline_at("18:03:00", "6", "9")
+    expect_area((3, 3, 0), "cars_declined", "reported")
+  })
+}
+
 // What the program saved under version 1 of the trips' rules, when it was given the posts of the
 // tests above of a nightly sweep and of a rider who is in a car. It had no abandoned trips
 // downtown.

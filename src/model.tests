@@ -177,6 +177,7 @@ data AreaRow is Json {
   from: Moment,
   to: Moment,
   cause: Text,
+  basis: Text,
   figures: Flat<Figures>,
   why: Flat<Why>,
   cells: List<CellRow>,
@@ -204,8 +205,9 @@ pub fn Day.shortages(self, from: Int, to: Int) -> Text {
     for run in @short_runs(slot) {
       figures = @figures(run, slot, slot + 15)
       if figures.abandoned < 3 { continue }
-      had_car = run.sum(spot => {
-        min(@figures([spot], slot, slot + 15).abandoned, @idle_minutes([spot], slot, slot + 15) / 5)
+      why = @why(run, slot, slot + 15)
+      had_car = why.declined + run.sum(spot => {
+        min(@why([spot], slot, slot + 15).unexplained, @idle_minutes([spot], slot, slot + 15) / 5)
       })
 
       rows.push(AreaRow {
@@ -216,8 +218,14 @@ pub fn Day.shortages(self, from: Int, to: Int) -> Text {
         } else {
           "lacking_cars"
         },
+        basis: if why.declined >= why.no_car + why.unexplained
+            or why.no_car > why.declined + why.unexplained {
+          "reported"
+        } else {
+          "guessed"
+        },
         figures: Flat(figures),
-        why: Flat(@why(run, slot, slot + 15)),
+        why: Flat(why),
         cells: @cell_rows(run, slot, slot + 15),
       })
     }

@@ -7,7 +7,7 @@ import ./access { Planner }
 import ./grid { Cell, Point }
 import ./periods { Period, slot_length }
 import ./rows
-import ./shortages { Cause }
+import ./shortages { Basis, Cause }
 import ./state { database, State }
 import ./tallies { Figure, Reasons, Tally, Totals, share, tally_at }
 
@@ -28,6 +28,7 @@ data Shortage is Json {
   from: Moment,
   to: Moment,
   cause: Cause,
+  basis: Basis,
   totals: Flat<Totals>,
   reasons: Flat<Reasons>,
   cells: List<CellTotals>,
@@ -43,17 +44,18 @@ fn list_shortages(_: Planner, request: Request, period: Period) -> ShortagesRepo
 }
 
 fn shortages_in(state: State, slot: Moment, now: Moment) -> List<Shortage> {
-  // Cars are said to have declined only if some were saved as idle in that area and slot.
+  // Drivers are never blamed without evidence that was saved for that area and slot.
   claim every area in result {
     area.from == slot
       and (area.cause is :lacking_cars
-        or any row in area.cells { (state.idle.row((slot, row.cell)) else 0s) >= 5m })
+        or any row in area.cells { has_stored_evidence(state, row.cell, slot, now) })
   }
 
   shortages.areas(tally(state, [slot], now)).map(area => Shortage {
     from: slot,
     to: slot + slot_length,
     cause: area.cause,
+    basis: shortages.basis_of(area.total()),
     totals: Flat(area.total().totals()),
     reasons: Flat(area.total().reasons()),
     cells: cell_totals(area.by_cell),
@@ -73,6 +75,12 @@ spec fn stored_figure(
   state.trips.entries().sum(row => {
     if from <= row.0.0 < to and row.1.cell == cell { share(row.1, figure, now) } else { 0 }
   })
+}
+
+spec fn has_stored_evidence(state: State, cell: Cell, slot: Moment, now: Moment) -> Bool {
+  stored_figure(state, cell, :declined, slot, slot + 15m, now) > 0
+    or (stored_figure(state, cell, :unexplained, slot, slot + 15m, now) > 0
+      and (state.idle.row((slot, cell)) else 0s) >= 5m)
 }
 
 spec fn stored_idle(state: State, cell: Cell, slots: [Moment]) -> Duration {

@@ -29,6 +29,26 @@ test "a full taxi rank doesn't hide that the cells around it had no cars" {
   expect in_a_row([gave_up(5), gave_up(1, idle: 10h), gave_up(5)]) == [([0, 1, 2], :lacking_cars)]
 }
 
+test "a declined trip had a car with no idle time, and a no_car trip had none with any" {
+  expect in_a_row([Tally { abandoned: 4, declined: 2 }]) == [([0], :cars_declined)]
+  expect in_a_row([Tally { abandoned: 5, declined: 2 }]) == [([0], :lacking_cars)]
+  expect in_a_row([Tally { abandoned: 5, no_car: 3, idle: 10h }]) == [([0], :lacking_cars)]
+  expect in_a_row([Tally { abandoned: 4, no_car: 2, idle: 10m }]) == [([0], :cars_declined)]
+}
+
+test "a cell's idle time stands only for its own unexplained trips" {
+  declined = Tally { abandoned: 1, declined: 1, idle: 10h }
+  expect in_a_row([declined, gave_up(2)]) == [([0, 1], :lacking_cars)]
+  expect in_a_row([declined, gave_up(2, idle: 5m)]) == [([0, 1], :cars_declined)]
+}
+
+test "a cause is reported just if no amount of idle time could change it" {
+  cell = Tally { abandoned: each(6, 7), declined: each(0..=4), no_car: each(0..=4) }
+  if cell.unexplained() < 0 { return }
+  is_settled = cause_of([cell]) == cause_of([Tally { ..cell, idle: 10h }])
+  expect (basis_of(cell) is :reported) == is_settled
+}
+
 fn touch(a: Cell, b: Cell) -> Bool {
   max((a.q - b.q).abs(), max((a.r - b.r).abs(), (a.q + a.r - b.q - b.r).abs())) == 1
 }
