@@ -530,13 +530,14 @@ fn drive_at(time_of_day: Str, availability: Str) {
 }
 
 // The day has one area, which is downtown from 18:00 to 18:15.
-fn expect_area(counts: (Int, Int, Int), cause: Str, basis: Str) {
+fn expect_area(counts: (Int, Int, Int), cause: Str, basis: Str, cars: Int) {
   day = local_report("/shortages")
   expect day.int_at("areas.size") == 1
   expect day.text_at("areas.0.from") == "2026-12-01T10:00:00.000Z"
   expect day.text_at("areas.0.to") == "2026-12-01T10:15:00.000Z"
   expect reasons(day, "areas.0") == counts and reasons(day, "areas.0.cells.0") == counts
   expect day.text_at("areas.0.cause") == cause and day.text_at("areas.0.basis") == basis
+  expect day.int_at("areas.0.declining_cars") == cars
 }
 
 test "declines show that cars declined, with no positions and in any order" {
@@ -553,7 +554,7 @@ test "declines show that cars declined, with no positions and in any order" {
 
     expect local_counts() == [Counts { requests: 3, abandoned: 3 }]
     expect local_reasons() == [(3, 0, 0)]
-    expect_area((3, 0, 0), "cars_declined", "reported")
+    expect_area((3, 0, 0), "cars_declined", "reported", cars: if cys_app == "red" { 1 } else { 2 })
   })
 }
 
@@ -562,11 +563,11 @@ test "an idle car isn't blamed once the app says that nobody declined" {
     for rider in ["ann", "bo", "cy"] { ask_at("18:01:00", rider, rider) }
     for reported in ["18:00:00", "18:05:00", "18:10:00"] { drive_at(reported, "idle") }
     expect local_report("/shortages").json_at("areas.0.idle_car_minutes") == "10.0"
-    expect_area((0, 0, 3), "cars_declined", "guessed")
+    expect_area((0, 0, 3), "cars_declined", "guessed", cars: 0)
 
     for flag in [true, false] {
       for rider in ["ann", "bo", "cy"] { ask_at("18:01:00", rider, rider, reports_declines: flag) }
-      expect_area((0, 3, 0), "lacking_cars", "reported")
+      expect_area((0, 3, 0), "lacking_cars", "reported", cars: 0)
     }
   })
 }
@@ -578,16 +579,40 @@ test "an area's cause and its basis follow each piece of news" {
     }
 
     for (id, car) in [("1", "7"), ("2", "7"), ("2", "8")] { decline_at("18:02:00", id, car) }
-    expect_area((2, 2, 2), "lacking_cars", "guessed")
+    expect_area((2, 2, 2), "lacking_cars", "guessed", cars: 2)
     drive_at("18:00:00", "idle")
     drive_at("18:05:00", "busy")
-    expect_area((2, 2, 2), "cars_declined", "guessed")
+    expect_area((2, 2, 2), "cars_declined", "guessed", cars: 2)
     ask_at("18:01:00", "5", "5", reports_declines: true)
-    expect_area((2, 3, 1), "cars_declined", "guessed")
+    expect_area((2, 3, 1), "cars_declined", "guessed", cars: 2)
     ask_at("18:01:00", "6", "6", reports_declines: true)
-    expect_area((2, 4, 0), "lacking_cars", "reported")
+    expect_area((2, 4, 0), "lacking_cars", "reported", cars: 2)
     decline_at("18:03:00", "6", "9")
-    expect_area((3, 3, 0), "cars_declined", "reported")
+    expect_area((3, 3, 0), "cars_declined", "reported", cars: 3)
+  })
+}
+
+test "an area's declining cars are just those whose declines count in its declined trips" {
+  with_server(() => {
+    for rider in ["ann", "bo", "cy"] { ask_at("18:01:00", rider, rider) }
+    ask_at("18:40:00", "ann", "ann", across_town, app: "blue")
+    decline_at("18:02:00", "ann", "secret car")
+    decline_at("18:41:00", "ann", "on the retry", app: "blue")
+    decline_at("19:01:01", "ann", "too late")
+    for id in ["ann2", "ann\u{0}"] { decline_at("18:02:00", id, "no such request", status: 202) }
+
+    ask_at("18:01:00", "di", "di")
+    decline_at("18:02:00", "di", "on a served trip")
+    end_at("18:05:00", "/pickups", "di")
+    ask_at("18:01:00", "ed", "ed", across_town)
+    decline_at("18:02:00", "ed", "in another cell")
+    ask_at("18:15:00", "flo", "flo")
+    decline_at("18:14:00", "flo", "in the next slot")
+    ask_at("21:00:00", "ann at night", "ann")
+    decline_at("21:00:00", "ann at night", "on her next trip")
+
+    expect_area((1, 0, 2), "lacking_cars", "guessed", cars: 2)
+    expect not local_report("/shortages").contains("secret")
   })
 }
 
@@ -721,6 +746,38 @@ test "apps and cars that post at the same moment are each counted once" {
     cells = report("planner", "/cells")
     expect cells.int_at("cells.size") == 1 and cells.int_at("cells.0.requests") == 2
     expect outcomes(cells, "cells.0") == (1, 0, 0) and idle_minutes(0, 1440) == ["3.0"]
+  })
+}
+
+test "declines that are posted at the same moment as their requests are each counted once" {
+  with_server(() => {
+    strand(2, "office", 0)
+    replies = simulate(only: [], () => tasks.map_index(6, i => match i {
+      0 | 1 => ask("red", "1", "ann", 0, is_flagged: i == 1)
+      2 => cancel("red", "1", 5)
+      3 => decline("red", "1", "7", 4)
+      4 => decline("red", "1", "7", 6)
+      else => decline("red", "1", "8", 5)
+    }))
+
+    expect replies.all(reply => reply.status() is 202 | 204)
+    day = report("planner", "/shortages")
+    expect reasons(day, "areas.0") == (1, 0, 2) and day.int_at("areas.0.declining_cars") == 2
+  })
+}
+
+test "whatever fails, an acknowledged decline or reports_declines is kept" {
+  set_time_limit(120s)
+  with_server(() => {
+    strand(3, "office", 0)
+    (declined, flagged) = simulate(() => {
+      (decline("red", "office0", "7", 1), ask("red", "office1", "office1", 0, is_flagged: true))
+    })
+
+    day = report("planner", "/shortages")
+    expect day.int_at("areas.0.declining_cars") == day.int_at("areas.0.declined")
+    if declined.end is :status(204) { expect day.int_at("areas.0.declined") == 1 }
+    if flagged.end is :status(204) { expect day.int_at("areas.0.no_car") == 1 }
   })
 }
 

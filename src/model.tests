@@ -180,6 +180,7 @@ data AreaRow is Json {
   basis: Text,
   figures: Flat<Figures>,
   why: Flat<Why>,
+  declining_cars: Int,
   cells: List<CellRow>,
 }
 
@@ -210,6 +211,7 @@ pub fn Day.shortages(self, from: Int, to: Int) -> Text {
         min(@why([spot], slot, slot + 15).unexplained, @idle_minutes([spot], slot, slot + 15) / 5)
       })
 
+      unmet = @abandoned_in(run, slot, slot + 15).flat_map(trip => trip)
       rows.push(AreaRow {
         from: moment(slot),
         to: moment(slot + 15),
@@ -226,6 +228,7 @@ pub fn Day.shortages(self, from: Int, to: Int) -> Text {
         },
         figures: Flat(figures),
         why: Flat(why),
+        declining_cars: Set.of(unmet.flat_map(ride => ride.declining_cars())).size,
         cells: @cell_rows(run, slot, slot + 15),
       })
     }

@@ -4,6 +4,7 @@ import json { Json }
 import server/http { Request }
 import server/verbs { Verbs }
 import ./access { Planner }
+import ./declining_cars
 import ./grid { Cell, Point }
 import ./periods { Period, slot_length }
 import ./rows
@@ -31,6 +32,7 @@ data Shortage is Json {
   basis: Basis,
   totals: Flat<Totals>,
   reasons: Flat<Reasons>,
+  declining_cars: Int,
   cells: List<CellTotals>,
 }
 
@@ -51,13 +53,26 @@ fn shortages_in(state: State, slot: Moment, now: Moment) -> List<Shortage> {
         or any row in area.cells { has_stored_evidence(state, row.cell, slot, now) })
   }
 
-  shortages.areas(tally(state, [slot], now)).map(area => Shortage {
+  areas = shortages.areas(tally(state, [slot], now))
+
+  // This reads the slot's trips a second time, so it's skipped where there's nothing to find.
+  declined = if areas.any(area => area.total().declined > 0) {
+    declining_cars.declined_trips(state, slot, slot + slot_length, now)
+  } else {
+    Map()
+  }
+
+  areas.map(area => Shortage {
     from: slot,
     to: slot + slot_length,
     cause: area.cause,
     basis: shortages.basis_of(area.total()),
     totals: Flat(area.total().totals()),
     reasons: Flat(area.total().reasons()),
+    declining_cars: declining_cars.count(
+      state,
+      area.by_cell.keys().flat_map(cell => declined.get(cell) else []),
+    ),
     cells: cell_totals(area.by_cell),
   })
 }

@@ -129,7 +129,7 @@ fn trip_at(state: State, rider: Str, time: Moment) -> Trip? {
   }
 }
 
-fn attempt_of(booking: Booking) -> Attempt {
+pub fn attempt_of(booking: Booking) -> Attempt {
   request = booking.request else panic("only a booking with a request has a rider")
   Attempt {
     at: request.at,

@@ -52,7 +52,7 @@ pub fn Attempt.counts_decline(self, time: Moment) -> Bool {
   time <= (@gave_up_at() else (@at + longest_wait_to_decline))
 }
 
-fn Attempt.has_decline(self) -> Bool { @declined_at is some(time) and @counts_decline(time) }
+pub fn Attempt.has_decline(self) -> Bool { @declined_at is some(time) and @counts_decline(time) }
 
 // A trip has all of its rider's requests from `started_at` through `closes_at`, wherever they were
 // made: a rider who walks to a main road and tries again there still wants one ride.
