@@ -647,6 +647,21 @@ test "whatever fails during a recount, the first report is by today's rules" {
   })
 }
 
+// What the program saved before it took declines, when ann, bo and cy had asked at 18:01 beside a
+// car that was idle from 18:00 to 18:10.
+const files_before_declines: [(Str, [u8])] = embed "../test/before_declines/"
+
+test "data from before declines keeps its causes until apps post more" {
+  scenarios.run(main, settings: token_settings(), files: files_before_declines, () => {
+    expect_area((0, 0, 3), "cars_declined", "guessed", cars: 0)
+    for id in ["ann", "bo"] { decline_at("18:02:00", id, "7") }
+    expect_area((2, 0, 1), "cars_declined", "reported", cars: 1)
+    before = local_report("/shortages")
+    start([])
+    expect local_report("/shortages").body == before.body
+  })
+}
+
 test "a district is withheld from analysts until it has ten different riders in the hour" {
   with_server(() => {
     for minute in [0, 5] { _ = drive("1", minute, "idle") }

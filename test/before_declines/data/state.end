@@ -1,0 +1,2 @@
+
+3846359156 5128 20 2 3808
