@@ -17,6 +17,7 @@ import time
 PORT = int(os.environ["PORT"])
 RIDERS = int(sys.argv[1]) if len(sys.argv) > 1 else 3000
 CARS = RIDERS // 100
+DECLINING_CARS = 3000
 WORKERS = 32
 MIDNIGHT = datetime.datetime(2025, 12, 1, tzinfo=datetime.timezone.utc)
 DAY = "from=2025-12-01T00:00:00Z&to=2025-12-02T00:00:00Z"
@@ -70,7 +71,8 @@ def somewhere(rng):
 
 
 def ride(connection, number, sent):
-    """One rider in ten is caught downtown in the rain, and asks six times."""
+    """One rider in ten is caught downtown in the rain, and asks six times. Their app reports
+    declines, and two cars turn down each try of every third one."""
     rng = random.Random(number)
     in_rain = number % 10 == 0
     tries = 6 if in_rain else 1
@@ -78,12 +80,18 @@ def ride(connection, number, sent):
     first = RAIN + rng.randrange(3600) if in_rain else rng.randrange(86400)
     downtown = {"lat": rng.gauss(1.29, 0.005), "lon": rng.gauss(103.85, 0.005)}
     place = downtown if in_rain else somewhere(rng)
+    is_declined = number % 30 == 0
+    fields = {"rider": f"r{number}", "reports_declines": in_rain, **place}
     for attempt in rng.sample(range(tries), tries):
         request, second = f"{number}-{attempt}", first + attempt * 240
-        post(connection, "app", "/requests", second, request=request, rider=f"r{number}", **place)
+        post(connection, "app", "/requests", second, request=request, **fields)
+        for car in rng.sample(range(CARS), 2 if is_declined else 0):
+            post(connection, "app", "/declines", second + 20, request=request, car=f"c{car}")
         ending = "/pickups" if is_served and attempt == tries - 1 else "/cancellations"
         post(connection, "app", ending, second + 200, request=request)
     sent.update(requests=tries, trips=1, served=int(is_served), abandoned=int(not is_served))
+    if not is_served:
+        sent["declined" if is_declined else "no_car" if in_rain else "unexplained"] += 1
 
 
 def drive(connection, number, sent):
@@ -119,14 +127,29 @@ def send_long_trip():
     return collections.Counter(requests=2000, trips=1, served=1)
 
 
+def send_many_declines():
+    """Three riders give up at the South Pole, and thousands of cars decline the first."""
+    connection = connect()
+    for name in ["x" * 128, "y", "z"]:
+        post(connection, "app", "/requests", 0, request=name, rider=name, lat=-90, lon=0)
+    for car in reversed(range(DECLINING_CARS)):
+        post(connection, "app", "/declines", car, request="x" * 128, car=f"{car:0128}")
+    return collections.Counter(requests=3, trips=3, abandoned=3, declined=1, unexplained=2)
+
+
 def check_reports(sent):
     cells = get("planner", "/cells")["cells"]
-    for name in ["requests", "trips", "served", "abandoned", "open", "idle_car_minutes"]:
+    totals = ["requests", "trips", "served", "abandoned", "open", "idle_car_minutes"]
+    for name in totals + ["declined", "no_car", "unexplained"]:
         assert round(sum(cell[name] for cell in cells)) == sent[name], name
 
-    worst = max(get("planner", "/shortages")["areas"], key=lambda area: area["abandoned"])
+    areas = get("planner", "/shortages")["areas"]
+    worst = max(areas, key=lambda area: area["abandoned"])
     assert worst["from"].startswith("2025-12-01T08:") and worst["cause"] == "lacking_cars", worst
     assert len(worst["cells"]) > 1 and worst["requests"] > 5 * worst["trips"], worst
+    assert worst["basis"] == "reported" and 2 <= worst["declining_cars"] <= CARS, worst
+    [pole] = [area for area in areas if area["cells"][0]["center"]["lat"] < 0]
+    assert pole["declining_cars"] == DECLINING_CARS, pole
 
     districts = get("analyst", "/totals")["districts"]
     assert districts and all(district["trips"] >= 10 for district in districts)
@@ -139,7 +162,7 @@ def main():
         with multiprocessing.Pool(WORKERS) as pool:
             sent = sum(pool.map(send_share, range(WORKERS)), collections.Counter())
         print(f"posted {dict(sent)} in {time.monotonic() - began:.1f} s")
-        sent += send_long_trip()
+        sent += send_long_trip() + send_many_declines()
 
         server.kill()
         server.wait()
