@@ -46,14 +46,18 @@ fn list_shortages(_: Planner, request: Request, period: Period) -> ShortagesRepo
 }
 
 fn shortages_in(state: State, slot: Moment, now: Moment) -> List<Shortage> {
-  // Drivers are never blamed without evidence that was saved for that area and slot.
-  claim every area in result {
-    area.from == slot
-      and (area.cause is :lacking_cars
-        or any row in area.cells { has_stored_evidence(state, row.cell, slot, now) })
+  claim every area in result { area.from == slot and area.is_fair(state, now) }
+
+  by_cell = tally(state, [slot], now)
+  prove every cell: Cell {
+    if shortages.has_evidence(tally_at(by_cell, cell)) {
+      has_stored_evidence(state, cell, slot, now)
+    }
+  } by {
+    prove tally_at(by_cell, cell).figure(:declined) == tally_at(by_cell, cell).declined
   }
 
-  areas = shortages.areas(tally(state, [slot], now))
+  areas = shortages.areas(by_cell)
 
   // This reads the slot's trips a second time, so it's skipped where there's nothing to find.
   declined = if areas.any(area => area.total().declined > 0) {
@@ -62,19 +66,29 @@ fn shortages_in(state: State, slot: Moment, now: Moment) -> List<Shortage> {
     Map()
   }
 
-  areas.map(area => Shortage {
-    from: slot,
-    to: slot + slot_length,
-    cause: area.cause,
-    basis: shortages.basis_of(area.total()),
-    totals: Flat(area.total().totals()),
-    reasons: Flat(area.total().reasons()),
-    declining_cars: declining_cars.count(
-      state,
-      area.by_cell.keys().flat_map(cell => declined.get(cell) else []),
-    ),
-    cells: cell_totals(area.by_cell),
-  })
+  var found = List<Shortage>()
+  for area in areas {
+    invariant every listed in found { listed.from == slot and listed.is_fair(state, now) }
+
+    declined_there = area.by_cell.keys().flat_map(cell => declined.get(cell) else [])
+    found.push(Shortage {
+      from: slot,
+      to: slot + slot_length,
+      cause: area.cause,
+      basis: shortages.basis_of(area.total()),
+      totals: Flat(area.total().totals()),
+      reasons: Flat(area.total().reasons()),
+      declining_cars: declining_cars.count(state, declined_there),
+      cells: cell_totals(area.by_cell),
+    })
+  }
+
+  found
+}
+
+// Drivers are never blamed without evidence that was saved for that area and slot.
+spec fn Shortage.is_fair(self, state: State, now: Moment) -> Bool {
+  @cause is :lacking_cars or any row in @cells { has_stored_evidence(state, row.cell, @from, now) }
 }
 
 // A figure for the stored trips that started in this cell, from `from` up to but not including

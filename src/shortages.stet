@@ -45,7 +45,7 @@ pub fn basis_of(total: Tally) -> Basis {
 }
 
 // Whether there's any sign that a car could have taken one of this cell's abandoned trips.
-spec fn has_evidence(cell: Tally) -> Bool {
+pub spec fn has_evidence(cell: Tally) -> Bool {
   cell.declined > 0 or (cell.figure(:unexplained) > 0 and cell.idle >= 5m)
 }
 

@@ -71,6 +71,20 @@ pub spec fn State.has_new_trips_under_their_starts(self, before: State) -> Bool 
   }
 }
 
+// Whether each booking knows of a decline that's as early as any car's.
+spec fn State.has_no_overlooked_decline(self) -> Bool {
+  every key: DeclineKey {
+    bookings.is_no_later(@bookings.row((key.0, key.1))?.declined_at, @declines.row(key))
+  }
+}
+
+// That's true of a new store, and of one that was saved before there were declines.
+pub proof fn no_decline_is_overlooked_at_first(state: State) {
+  require every key: DeclineKey { state.declines.row(key) is none }
+
+  claim state.has_no_overlooked_decline()
+}
+
 pub State is saved_state.Stored {
   fn rules(before: State, after: State, edit tx: Tx) {
     // A new table won't compile until it's listed here.
@@ -92,8 +106,12 @@ pub State is saved_state.Stored {
     proved require kept_no_decline_lost
 
     has_earliest = bookings_have_earliest_declines(before, after)
-    kept_has_earliest = tx.keeps_rule("a booking has its cars' earliest decline", has_earliest)
-    proved require kept_has_earliest
+    tx.guard_rule("a booking has its cars' earliest decline", has_earliest)
+    if not tx.skips_proof {
+      proved require if before.has_no_overlooked_decline() {
+        has_earliest and after.has_no_overlooked_decline()
+      }
+    }
 
     new_requests =
       after.bookings.total_change(before.bookings, it => if it.request is none { 0 } else { 1 })
