@@ -36,6 +36,9 @@ pub fn Booking.with_event(self, event: Event) -> Booking? {
   claim (result is none)
     == (event is :requested(new, _) and @request is some(known) and known != new)
   claim if result is some(booking) { booking.keeps(self) and booking.keeps(only(event)) }
+  claim if result is some(booking) {
+    booking.reports_declines == (@reports_declines or event is :requested(_, true))
+  }
 
   match event {
     :requested(request, _) if @request is some(known) and known != request => none
@@ -62,6 +65,19 @@ spec fn only(event: Event) -> Booking {
 pub proof fn order_and_repeats_change_nothing(booking: Booking, a: Event, b: Event) {
   claim booking.with_event(a)?.with_event(b) == booking.with_event(b)?.with_event(a)
   claim booking.with_event(a)?.with_event(a) == booking.with_event(a)
+}
+
+// A decline, or a request that's posted again, changes nothing but what's known of declines.
+pub proof fn declines_change_nothing_else(booking: Booking, event: Event) {
+  require event is :declined(_, _)
+    or (event is :requested(request, _) and booking.request == request)
+
+  claim booking.with_event(event) is some(next)
+    and next == Booking {
+      ..booking,
+      declined_at: next.declined_at,
+      reports_declines: next.reports_declines,
+    }
 }
 
 // Whether this booking has everything that an earlier version of it had.

@@ -76,15 +76,36 @@ spec fn TotalsReport.covers(self, state: State, period: Period, now: Moment) -> 
   }
 }
 
+spec fn differ_only_in_declines(x: [TripRow], y: [TripRow]) -> Bool {
+  x.size == y.size and every i in 0..x.size {
+    x[i].0 == y[i].0 and x[i].1.without_declines() == y[i].1.without_declines()
+  }
+}
+
+proof fn declines_change_no_figure(x: [TripRow], y: [TripRow], now: Moment) {
+  require differ_only_in_declines(x, y)
+
+  claim disclosure.different_riders(x) == disclosure.different_riders(y)
+  claim x.sum(row => share(row.1, :requests, now)) == y.sum(row => share(row.1, :requests, now))
+  claim x.sum(row => share(row.1, :served, now)) == y.sum(row => share(row.1, :served, now))
+  claim x.sum(row => share(row.1, :abandoned, now)) == y.sum(row => share(row.1, :abandoned, now))
+  claim x.sum(row => share(row.1, :open, now)) == y.sum(row => share(row.1, :open, now))
+
+  if not x.is_empty() {
+    declines_change_no_figure(x[..x.size - 1], y[..y.size - 1], now)
+  }
+}
+
 // Whether two states have the same trips and idle time wherever either may be shown. They can
-// differ in any way in the other districts and hours, and in their bookings and cars.
+// differ in any way in the other districts and hours, in their bookings and cars, and in all that
+// they have on declines.
 spec fn agree_where_shown(a: State, b: State, now: Moment) -> Bool {
   every hour: Moment {
     every district: District {
       if hour.micros() % (1h).micros() == 0
           and now - hour >= 3h
           and (is_crowded(a, hour, district) or is_crowded(b, hour, district)) {
-        trips_there(a, hour, district) == trips_there(b, hour, district)
+        differ_only_in_declines(trips_there(a, hour, district), trips_there(b, hour, district))
           and idle_there(a, hour, district) == idle_there(b, hour, district)
       }
     }
@@ -128,14 +149,26 @@ proof fn lists_agree(
   prove every row in x {
     any other in y { identical(row, other) }
   } by {
-    prove is_crowded(b, row.from, District { middle: row.district })
+    district = District { middle: row.district }
+    declines_change_no_figure(
+      trips_there(a, row.from, district),
+      trips_there(b, row.from, district),
+      now,
+    )
+    prove is_crowded(b, row.from, district)
     prove row.is_right(b, now)
   }
 
   prove every row in y {
     any other in x { identical(row, other) }
   } by {
-    prove is_crowded(a, row.from, District { middle: row.district })
+    district = District { middle: row.district }
+    declines_change_no_figure(
+      trips_there(a, row.from, district),
+      trips_there(b, row.from, district),
+      now,
+    )
+    prove is_crowded(a, row.from, district)
     prove row.is_right(a, now)
   }
 

@@ -32,7 +32,20 @@ fn cause_of(cells: [Tally]) -> Cause {
     result is :cars_declined
   }
 
+  // Where the apps' reports settle it, no amount of idle time can overrule them.
+  claim if cells.sum(cell => cell.no_car) * 2 > cells.sum(cell => cell.abandoned) {
+    result is :lacking_cars
+  }
+
+  claim if cells.sum(cell => cell.declined) * 2 >= cells.sum(cell => cell.abandoned)
+      and every cell in cells { cell.figure(:unexplained) >= 0 and cell.idle >= 0s } {
+    result is :cars_declined
+  }
+
   had_car = cells.sum(cell => cell.declined + min(cell.unexplained(), cell.idle / idle_per_trip))
+  prove had_car <= cells.sum(cell => cell.abandoned - cell.no_car)
+  prove cells.sum(cell => cell.abandoned - cell.no_car)
+    == cells.sum(cell => cell.abandoned) - cells.sum(cell => cell.no_car)
   if had_car * 2 >= cells.sum(cell => cell.abandoned) { :cars_declined } else { :lacking_cars }
 }
 

@@ -1,5 +1,5 @@
 // Folds one rider's requests into the trips that they wanted.
-part trip_pieces
+part trip_pieces, trip_declines
 
 import ./grid { Cell }
 
