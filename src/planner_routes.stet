@@ -53,8 +53,6 @@ fn shortages_in(state: State, slot: Moment, now: Moment) -> List<Shortage> {
     if shortages.has_evidence(tally_at(by_cell, cell)) {
       has_stored_evidence(state, cell, slot, now)
     }
-  } by {
-    prove tally_at(by_cell, cell).figure(:declined) == tally_at(by_cell, cell).declined
   }
 
   areas = shortages.areas(by_cell)

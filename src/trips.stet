@@ -346,6 +346,11 @@ pub fn fold(attempts: [Attempt]) -> List<Trip> {
       trip.pickups == attempts[..done].count(it => trip.covers(it) and it.picked_up_at is not none)
     }
 
+    invariant every trip in trips {
+      trip.reports_declines
+        == every k in 0..done { not trip.covers(attempts[k]) or attempts[k].reports_declines }
+    }
+
     invariant every k in 0..done { attempts[k].at <= trips[trips.size - 1].closes_at }
     invariant every trip in trips {
       any k in 0..done {
