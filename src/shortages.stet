@@ -20,8 +20,8 @@ pub data Area { cause: Cause, by_cell: Map<Cell, Tally> }
 fn is_short(tally: Tally) -> Bool { tally.abandoned > 0 and tally.abandoned * 5 >= tally.trips() }
 
 // Cars declined if at least half of the abandoned trips had one. Idle time stands in only where the
-// apps haven't said. A cell's counts only toward its own trips, or one taxi rank would speak for
-// half of the city.
+// apps haven't said, and only for its own cell's trips, or one taxi rank would speak for half of
+// the city.
 fn cause_of(cells: [Tally]) -> Cause {
   require not cells.is_empty() and every cell in cells { cell.abandoned > 0 }
 
