@@ -1,7 +1,7 @@
 # Notes
 
 ## Open questions
-None.
+- **May `city` count the districts that are withheld?** Its ticket asks for the whole city's figures, but an analyst could subtract the listed districts from those. With ten riders in one district and one in another, what's left is that one rider's requests and outcome, against rule 7. So for now a line adds up only the listed districts, for planners too, and it's too low in any hour when one is withheld. To count more, the owner would have to loosen rule 7, or give planners a reply of their own.
 
 ## Rules that must always hold
 1. However often a rider retries, their trip is counted exactly once, as served, abandoned or still open.
@@ -16,6 +16,8 @@ None.
 10. Trips depend only on what apps posted, and not on its order or on which version saved it.
 11. Each abandoned trip is in exactly one of `declined`, `no_car` and `unexplained`, whatever the order and repeats of the posts. A served or open trip is in none.
 12. Declines and `reports_declines` never change which trips there are, their outcomes, or anything that an analyst sees.
+13. No trip and no idle minute is counted twice in the city's lines.
+14. An hour's line in `city` is the same in every report that covers that hour, given the same posts and the same clock.
 
 ## Other rules
 - Data is kept for good, and nothing that's posted can be withdrawn.
@@ -32,6 +34,8 @@ None.
 - An `unexplained` trip is matched with the idle minutes of the cell and quarter hour where it started, which can be wrong both ways. Cars that left at 18:05 are blamed for riders who first asked at 18:12, and cars that stood from 18:15 beside riders who had asked at 18:14 aren't.
 - Late news corrects the counts, even totals that were published. So an analyst who compares two replies can see one nameless trip change.
 - A trip counts where and when it began, even if its retries or its pickup were in a withheld district or an hour that isn't published. One that began in a withheld district isn't shown where its rider tried again.
+- An hour whose districts are all withheld has no line in `city`, just like one with no trips. Idle time in a district that isn't listed is in no line, even if nobody asked for a car there.
+- A trip whose rider keeps retrying can still be open when its hour is published. It becomes abandoned as time passes, in its district and in the city's line, with no further post.
 - Two pickups in one trip, as when a family books two cars, are one served trip.
 - Of a rider's requests at the same instant, the first is the one whose app's name, and then id, sorts first.
 - An id that gets a car every few minutes, each within 10 minutes of the last pickup, stays one served trip.
