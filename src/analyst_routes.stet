@@ -23,7 +23,13 @@ data DistrictTotals is Json {
   totals: Flat<Totals>,
 }
 
-data TotalsReport is Json { published_until: Moment, districts: List<DistrictTotals> }
+data CityTotals is Json { from: Moment, to: Moment, totals: Flat<Totals> }
+
+data TotalsReport is Json {
+  published_until: Moment,
+  districts: List<DistrictTotals>,
+  city: List<CityTotals>,
+}
 
 // privacy.stet's proof is about `totals_report`, so put any new logic there and not here.
 fn list_totals(_: Analyst, request: Request, period: Period) -> TotalsReport {
@@ -38,26 +44,33 @@ fn totals_report(state: State, period: Period, now: Moment) -> TotalsReport {
 
   published_until = disclosure.published_until(now)
   hours = period.steps(1h).filter(hour => hour < published_until)
-  TotalsReport { published_until, districts: totals_through(state, hours, now) }
+  (districts, city) = totals_through(state, hours, now)
+  TotalsReport { published_until, districts, city }
 }
 
-fn totals_through(state: State, hours: [Moment], now: Moment) -> List<DistrictTotals> {
+fn totals_through(
+  state: State,
+  hours: [Moment],
+  now: Moment,
+) -> (List<DistrictTotals>, List<CityTotals>) {
   proved require hours.strictly_sorted((a, b) => a < b)
 
-  claim lists_just(result, state, hours, now)
+  claim lists_just(result.0, state, hours, now)
 
-  var found = List<DistrictTotals>()
+  var districts = List<DistrictTotals>(), city = List<CityTotals>()
   for done, hour in hours {
-    invariant lists_just(found, state, hours[..done], now)
+    invariant lists_just(districts, state, hours[..done], now)
 
-    found.append(totals_in(state, hour, now))
+    (found, line) = totals_in(state, hour, now)
+    districts.append(found)
+    if line is some(totals) { city.push(totals) }
   }
 
-  found
+  (districts, city)
 }
 
-fn totals_in(state: State, from: Moment, now: Moment) -> List<DistrictTotals> {
-  claim lists_just(result, state, [from], now)
+fn totals_in(state: State, from: Moment, now: Moment) -> (List<DistrictTotals>, CityTotals?) {
+  claim lists_just(result.0, state, [from], now)
 
   started = rows.trips_between(state, from, from + 1h)
   idle = rows.idle_in(state, from)
@@ -84,7 +97,13 @@ fn totals_in(state: State, from: Moment, now: Moment) -> List<DistrictTotals> {
 
   found = district_totals(shown, from)
   prove every row in found { row.is_right(state, now) }
-  found
+  (found, city_totals(shown, from))
+}
+
+// This counts only the districts that are shown, or subtracting them would give the withheld ones.
+fn city_totals(shown: Map<District, Tally>, from: Moment) -> CityTotals? {
+  if shown.is_empty() { return none }
+  CityTotals { from, to: from + 1h, totals: Flat(tallies.sum(shown.values()).totals()) }
 }
 
 fn district_totals(shown: Map<District, Tally>, from: Moment) -> List<DistrictTotals> {

@@ -1,5 +1,5 @@
-// Decides what outside analysts may see. Districts and hours are fixed and never overlap, and
-// there's no grand total, so nothing that's withheld can be found by subtracting what's shown.
+// Decides what outside analysts may see. Districts and hours are fixed and never overlap, and the
+// city's totals count only what's shown, so nothing that's withheld can be found by subtracting.
 import ./grid { Cell, District }
 import ./rows { TripRow }
 import ./tallies { Figure, Tally, share }

@@ -521,11 +521,11 @@ test "declines and reports_declines change nothing that an analyst sees" {
   })
 }
 
-fn drive_at(time_of_day: Str, availability: Str) {
+fn drive_at(time_of_day: Str, availability: Str, car: Str = "1", place: Place = downtown) {
   body =
-    json.object().put("car", "1").put("at", local(time_of_day)).put("availability", availability)
-  reply = client("taxis")
-    .post("/positions", body.put("lat", downtown.lat).put("lon", downtown.lon).finish())
+    json.object().put("car", car).put("at", local(time_of_day)).put("availability", availability)
+  reply =
+    client("taxis").post("/positions", body.put("lat", place.lat).put("lon", place.lon).finish())
   expect reply.status() == 204
 }
 
@@ -694,6 +694,157 @@ test "analysts get whole hours, two hours after they end" {
     expect report("analyst", "/totals").int_at("districts.size") == 0
     wait(1m)
     expect report("analyst", "/totals").int_at("districts.size") == 1
+  })
+}
+
+// Has this many riders ask for a car and get no answer. Each one's id is also their request's.
+fn crowd_at(time_of_day: Str, riders: Int, name: Str, place: Place = downtown) {
+  for i in 0..riders { ask_at(time_of_day, "{name}{i}", "{name}{i}", place) }
+}
+
+// Each line of a list in a reply, as its local hour and its six figures.
+fn lines(reply: Reply, list: Str) -> List<Text> {
+  names = ["requests", "trips", "served", "abandoned", "open", "idle_car_minutes"]
+  List.filled_by(reply.int_at("{list}.size"), i => {
+    from = time.parse(reply.text_at("{list}.{i}.from")) else panic("that's a time")
+    expect reply.text_at("{list}.{i}.to") == time.format(from + 1h)
+    figures = names.map(name => reply.json_at("{list}.{i}.{name}")).join("/")
+    "{time.format(from + 8h)[11..16]} {figures}"
+  })
+}
+
+fn local_totals() -> Reply { local_report("/totals", "analyst") }
+
+fn totals_between(from: Str, to: Str) -> Reply {
+  client("analyst").get("/totals?from={from.percent_encode()}&to={to.percent_encode()}")
+}
+
+fn post_two_districts() {
+  crowd_at("18:01:00", 10, "a")
+  for i in 0..4 { end_at("18:10:00", "/pickups", "a{i}") }
+  crowd_at("18:40:00", 12, "b", across_town)
+  ask_at("18:45:00", "retry", "b0", across_town, app: "blue")
+}
+
+test "the city's line for an hour adds up its districts" {
+  with_server(() => {
+    post_two_districts()
+    totals = local_totals()
+    expect lines(totals, "districts") == ["18:00 10/10/4/6/0/0.0", "18:00 13/12/0/12/0/0.0"]
+    expect totals.json_at("city")
+      == `[{"from":"2026-12-01T10:00:00.000Z","to":"2026-12-01T11:00:00.000Z","requests":23,`
+        + `"trips":22,"served":4,"abandoned":18,"open":0,"idle_car_minutes":0.0}]`
+  })
+}
+
+test "a late pickup corrects the city's line, and declines and a restart leave it alone" {
+  with_server(() => {
+    post_two_districts()
+    end_at("18:50:00", "/pickups", "retry", app: "blue")
+    before = local_totals()
+    expect lines(before, "city") == ["18:00 23/22/5/17/0/0.0"]
+    for i in 1..12 { decline_at("18:41:00", "b{i}", "7") }
+    expect local_totals().json_at("city") == before.json_at("city")
+    start([])
+    expect local_totals().json_at("city") == before.json_at("city")
+  })
+}
+
+test "the city has a line for each hour of the period in which trips began, earliest first" {
+  with_server(() => {
+    crowd_at("21:30:00", 12, "late", across_town)
+    crowd_at("18:59:59", 10, "early")
+    for i in 0..10 { ask_at("19:10:00", "retry{i}", "early{i}") }
+    crowd_at("19:00:00", 11, "on the hour")
+    expect lines(local_totals(), "city")
+      == ["18:00 20/10/0/10/0/0.0", "19:00 11/11/0/11/0/0.0", "21:00 12/12/0/12/0/0.0"]
+    expect lines(totals_between(local("19:00:00"), local("21:00:00")), "city")
+      == ["19:00 11/11/0/11/0/0.0"]
+    expect totals_between("2026-11-30T00:00:00+08:00", local("00:00:00")).json_at("city") == "[]"
+  })
+}
+
+test "the city's idle time is added up before it's rounded down" {
+  with_server(() => {
+    for (name, place) in [("a", downtown), ("b", across_town)] {
+      crowd_at("18:01:00", 10, name, place)
+      drive_at("18:00:00", "idle", name, place)
+      drive_at("18:01:03", "busy", name, place)
+    }
+
+    totals = local_totals()
+    expect lines(totals, "districts") == ["18:00 10/10/0/10/0/1.0", "18:00 10/10/0/10/0/1.0"]
+    expect lines(totals, "city") == ["18:00 20/20/0/20/0/2.1"]
+  })
+}
+
+test "idle time that crosses the hour is split between the city's lines" {
+  with_server(() => {
+    crowd_at("18:01:00", 10, "first")
+    crowd_at("19:01:00", 10, "second")
+    drive_at("18:58:00", "idle")
+    drive_at("19:03:00", "busy")
+    expect lines(local_totals(), "city") == ["18:00 10/10/0/10/0/2.0", "19:00 10/10/0/10/0/3.0"]
+  })
+}
+
+test "the city has no line for an hour until it's published" {
+  with_server(() => {
+    for i in 0..10 { _ = ask("red", "recent{i}", "recent{i}", 540 - 90) }
+    for i in 0..11 { _ = ask("red", "earlier{i}", "earlier{i}", 540 - 240) }
+    expect lines(report("analyst", "/totals"), "city") == ["13:00 11/11/0/11/0/0.0"]
+    wait(1h)
+    expect lines(report("analyst", "/totals"), "city")
+      == ["13:00 11/11/0/11/0/0.0", "15:00 10/10/0/10/0/0.0"]
+  })
+}
+
+test "planners get the same city as analysts, and apps, fleets and broken hours get none" {
+  with_server(() => {
+    post_two_districts()
+    expect local_report("/totals", "planner").body == local_totals().body
+    for name in ["red", "taxis"] { expect local_report("/totals", name).status() == 403 }
+    refusal = totals_between(local("18:15:00"), local("19:15:00"))
+    expect refusal.status() == 400 and refusal.text_at("error") == "bad_period"
+  })
+}
+
+test "the city's lines leave out withheld districts, so subtracting shows nothing of them" {
+  with_server(() => {
+    crowd_at("18:01:00", 10, "a")
+    before = local_totals()
+    expect lines(before, "city") == ["18:00 10/10/0/10/0/0.0"]
+
+    drive_at("18:00:00", "idle", place: across_town)
+    drive_at("18:04:00", "busy", place: across_town)
+    expect local_totals().body == before.body
+    for riders in [1, 9] {
+      crowd_at("18:01:00", riders, "b", across_town)
+      crowd_at("20:01:00", riders, "alone in their hour")
+      expect local_report("/totals", "planner").body == before.body
+      expect local_totals().body == before.body
+    }
+
+    crowd_at("18:01:00", 10, "b", across_town)
+    expect lines(local_totals(), "city") == ["18:00 20/20/0/20/0/4.0"]
+  })
+}
+
+test "a trip that's still open in a published hour is open in the city's line until it closes" {
+  with_server(() => {
+    strand(9, "rider", 360)
+    for minute in 360..=510 by 50 { _ = ask("red", "{minute}", "ann", minute) }
+    expect lines(report("analyst", "/totals"), "city") == ["14:00 13/10/0/9/1/0.0"]
+    wait(30m)
+    expect lines(report("analyst", "/totals"), "city") == ["14:00 13/10/0/10/0/0.0"]
+  })
+}
+
+test "trips and idle time that an older release saved count in the city's lines" {
+  scenarios.run(main, settings: token_settings(), files: files_before_declines, () => {
+    expect local_totals().json_at("city") == "[]"
+    crowd_at("18:30:00", 7, "new")
+    expect lines(local_totals(), "city") == ["18:00 10/10/0/10/0/10.0"]
   })
 }
 

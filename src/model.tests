@@ -245,12 +245,16 @@ data DistrictRow is Json {
   figures: Flat<Figures>,
 }
 
+data CityRow is Json { from: Moment, to: Moment, figures: Flat<Figures> }
+
 // The body of the reply to GET /totals.
 pub fn Day.totals(self, from: Int, to: Int) -> Text {
-  var rows = List<DistrictRow>()
+  var rows = List<DistrictRow>(), city = List<CityRow>()
   for hour in from..min(to, now - 120) by 60 {
+    var listed = List<Spot>()
     for district, spots in Spot.all.group_by(spot => spot.district) {
       if Set.of(@trips_in(spots, hour, hour + 60).map(trip => trip[0].rider)).size < 10 { continue }
+      listed.extend(spots)
       rows.push(DistrictRow {
         from: moment(hour),
         to: moment(hour + 60),
@@ -259,7 +263,15 @@ pub fn Day.totals(self, from: Int, to: Int) -> Text {
         figures: Flat(@figures(spots, hour, hour + 60)),
       })
     }
+
+    figures = @figures(listed, hour, hour + 60)
+    if figures.trips == 0 { continue }
+    city.push(CityRow { from: moment(hour), to: moment(hour + 60), figures: Flat(figures) })
   }
 
-  json.object().put("published_until", moment(now - 120)).put("districts", rows).finish()
+  json.object()
+    .put("published_until", moment(now - 120))
+    .put("districts", rows)
+    .put("city", city)
+    .finish()
 }
