@@ -1,5 +1,5 @@
 // The one report that outside analysts may see.
-part privacy
+part city_lines, privacy
 
 import format { Flat }
 import json { Json }
@@ -11,7 +11,7 @@ import ./grid { Cell, District, Point }
 import ./periods { Period }
 import ./rows { TripRow }
 import ./state { database, State }
-import ./tallies { Tally, Totals, share }
+import ./tallies { Figure, Tally, Totals, share }
 
 pub fn add_routes(edit router: http.Router<Text>) { router.read("GET /totals", list_totals) }
 
@@ -41,6 +41,8 @@ fn totals_report(state: State, period: Period, now: Moment) -> TotalsReport {
   // The proof of privacy would also hold if every period were refused, or hours were left out.
   claim succeeds == is_whole_hours(period)
   claim if succeeds and now >= Moment.epoch() { result.covers(state, period, now) }
+  claim if succeeds and now >= Moment.epoch() { result.has_only_right_rows(state, period, now) }
+  claim if succeeds and now >= Moment.epoch() { result.has_just_its_lines(state, period, now) }
 
   published_until = disclosure.published_until(now)
   hours = period.steps(1h).filter(hour => hour < published_until)
@@ -56,10 +58,12 @@ fn totals_through(
   proved require hours.strictly_sorted((a, b) => a < b)
 
   claim lists_just(result.0, state, hours, now)
+  claim lines_just(result.1, state, hours, now)
 
   var districts = List<DistrictTotals>(), city = List<CityTotals>()
   for done, hour in hours {
     invariant lists_just(districts, state, hours[..done], now)
+    invariant lines_just(city, state, hours[..done], now)
 
     (found, line) = totals_in(state, hour, now)
     districts.append(found)
@@ -71,6 +75,8 @@ fn totals_through(
 
 fn totals_in(state: State, from: Moment, now: Moment) -> (List<DistrictTotals>, CityTotals?) {
   claim lists_just(result.0, state, [from], now)
+  claim (result.1 is none) == crowds(state, from).is_empty()
+  claim if result.1 is some(line) { line.from == from and line.is_right(state, now) }
 
   started = rows.trips_between(state, from, from + 1h)
   idle = rows.idle_in(state, from)
@@ -97,6 +103,7 @@ fn totals_in(state: State, from: Moment, now: Moment) -> (List<DistrictTotals>, 
 
   found = district_totals(shown, from)
   prove every row in found { row.is_right(state, now) }
+  proof shown_adds_up(shown, state, from, now)
   (found, city_totals(shown, from))
 }
 

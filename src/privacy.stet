@@ -4,19 +4,24 @@ part of analyst_routes
 
 import error
 
+spec fn trips_during(state: State, hour: Moment) -> [TripRow] {
+  state.trips.entries().filter(row => hour <= row.0.0 < hour + 1h)
+}
+
 // The stored trips that started in this district and hour.
 spec fn trips_there(state: State, hour: Moment, district: District) -> [TripRow] {
-  disclosure.trips_of(district, state.trips.entries().filter(row => hour <= row.0.0 < hour + 1h))
+  disclosure.trips_of(district, trips_during(state, hour))
+}
+
+spec fn idle_during(state: State, hour: Moment) -> [(Cell, Duration)] {
+  rows.saved_idle(state, hour)
+    + rows.saved_idle(state, hour + 15m)
+    + rows.saved_idle(state, hour + 30m)
+    + rows.saved_idle(state, hour + 45m)
 }
 
 spec fn idle_there(state: State, hour: Moment, district: District) -> [(Cell, Duration)] {
-  disclosure.idle_of(
-    district,
-    rows.saved_idle(state, hour)
-      + rows.saved_idle(state, hour + 15m)
-      + rows.saved_idle(state, hour + 30m)
-      + rows.saved_idle(state, hour + 45m),
-  )
+  disclosure.idle_of(district, idle_during(state, hour))
 }
 
 spec fn is_crowded(state: State, hour: Moment, district: District) -> Bool {
@@ -76,6 +81,13 @@ spec fn TotalsReport.covers(self, state: State, period: Period, now: Moment) -> 
   }
 }
 
+// Whether the rows are in order, and each is right and is for one of the period's published hours.
+spec fn TotalsReport.has_only_right_rows(self, state: State, period: Period, now: Moment) -> Bool {
+  @districts.strictly_sorted(comes_before) and every row in @districts {
+    is_published_in(period, row.from, now) and row.is_right(state, now)
+  }
+}
+
 spec fn differ_only_in_declines(x: [TripRow], y: [TripRow]) -> Bool {
   x.size == y.size and every i in 0..x.size {
     x[i].0 == y[i].0 and x[i].1.without_declines() == y[i].1.without_declines()
@@ -128,26 +140,37 @@ pub fn withheld_rows_change_no_reply(
   claim result
 
   (first, second) = (outcome_of(a, period, now), outcome_of(b, period, now))
+  prove if now >= Moment.epoch()
+      and agree_where_shown(a, b, now)
+      and first is :replied(x)
+      and second is :replied(y) {
+    identical(x.districts, y.districts) and identical(x.city, y.city)
+  } by {
+    if first is :replied(x) and second is :replied(y) {
+      lists_agree(x, y, a, b, period, now)
+      lines_agree(x, y, a, b, period, now)
+    }
+  }
+
   proof_only(if now >= Moment.epoch() and agree_where_shown(a, b, now) { identical(first, second) })
 }
 
 proof fn lists_agree(
-  x: [DistrictTotals],
-  y: [DistrictTotals],
+  x: TotalsReport,
+  y: TotalsReport,
   a: State,
   b: State,
-  hours: [Moment],
+  period: Period,
   now: Moment,
 ) {
-  about lists_just(x, a, hours, now), lists_just(y, b, hours, now)
+  require x.covers(a, period, now), x.has_only_right_rows(a, period, now)
+  require y.covers(b, period, now), y.has_only_right_rows(b, period, now)
+  require agree_where_shown(a, b, now)
 
-  require lists_just(x, a, hours, now), lists_just(y, b, hours, now), agree_where_shown(a, b, now)
-  require every hour in hours { hour.micros() % (1h).micros() == 0 and now - hour >= 3h }
+  claim identical(x.districts, y.districts)
 
-  claim identical(x, y)
-
-  prove every row in x {
-    any other in y { identical(row, other) }
+  prove every row in x.districts {
+    any other in y.districts { identical(row, other) }
   } by {
     district = District { middle: row.district }
     declines_change_no_figure(
@@ -159,8 +182,8 @@ proof fn lists_agree(
     prove row.is_right(b, now)
   }
 
-  prove every row in y {
-    any other in x { identical(row, other) }
+  prove every row in y.districts {
+    any other in x.districts { identical(row, other) }
   } by {
     district = District { middle: row.district }
     declines_change_no_figure(
@@ -172,5 +195,90 @@ proof fn lists_agree(
     prove row.is_right(a, now)
   }
 
-  same_members_sorted(x, y, comes_before)
+  same_members_sorted(x.districts, y.districts, comes_before)
+}
+
+proof fn lines_agree(
+  x: TotalsReport,
+  y: TotalsReport,
+  a: State,
+  b: State,
+  period: Period,
+  now: Moment,
+) {
+  require x.has_just_its_lines(a, period, now), y.has_just_its_lines(b, period, now)
+  require agree_where_shown(a, b, now)
+
+  claim identical(x.city, y.city)
+
+  prove every line in x.city {
+    any other in y.city { identical(line, other) }
+  } by {
+    cities_agree(a, b, line.from, now)
+    prove line.is_right(b, now)
+  }
+
+  prove every line in y.city {
+    any other in x.city { identical(line, other) }
+  } by {
+    cities_agree(a, b, line.from, now)
+    prove line.is_right(a, now)
+  }
+
+  same_members_sorted(x.city, y.city, (first, second) => first.from < second.from)
+}
+
+proof fn cities_agree(a: State, b: State, hour: Moment, now: Moment) {
+  require agree_where_shown(a, b, now), hour.micros() % (1h).micros() == 0, now - hour >= 3h
+
+  claim crowds(a, hour).is_empty() == crowds(b, hour).is_empty()
+  claim city_idle_micros(a, hour) == city_idle_micros(b, hour)
+  claim every figure: Figure {
+    if figure is :requests | :served | :abandoned | :open {
+      city_figure(a, hour, figure, now) == city_figure(b, hour, figure, now)
+    }
+  } by {
+    prove every district in crowds(a, hour) {
+      if figure is :requests | :served | :abandoned | :open {
+        trips_there(a, hour, district).sum(row => share(row.1, figure, now))
+          == trips_there(b, hour, district).sum(row => share(row.1, figure, now))
+      }
+    } by {
+      declines_change_no_figure(trips_there(a, hour, district), trips_there(b, hour, district), now)
+      cases figure
+    }
+
+    if figure is :requests | :served | :abandoned | :open {
+      sum_same(
+        crowds(a, hour),
+        district => trips_there(a, hour, district).sum(row => share(row.1, figure, now)),
+        district => trips_there(b, hour, district).sum(row => share(row.1, figure, now)),
+      )
+    }
+
+    sum_in_any_order(
+      crowds(a, hour),
+      crowds(b, hour),
+      district => trips_there(b, hour, district).sum(row => share(row.1, figure, now)),
+    )
+  }
+
+  prove every district: District {
+    is_crowded(a, hour, district) == is_crowded(b, hour, district)
+  } by {
+    if is_crowded(a, hour, district) or is_crowded(b, hour, district) {
+      declines_change_no_figure(trips_there(a, hour, district), trips_there(b, hour, district), now)
+    }
+  }
+
+  sum_same(
+    crowds(a, hour),
+    district => disclosure.total_idle(idle_there(a, hour, district)).micros(),
+    district => disclosure.total_idle(idle_there(b, hour, district)).micros(),
+  )
+  sum_in_any_order(
+    crowds(a, hour),
+    crowds(b, hour),
+    district => disclosure.total_idle(idle_there(b, hour, district)).micros(),
+  )
 }
