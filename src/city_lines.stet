@@ -81,6 +81,142 @@ spec fn TotalsReport.has_just_its_lines(self, state: State, period: Period, now:
     }
 }
 
+// An hour's line doesn't depend on which report it's in.
+pub fn reports_agree_on_an_hour(
+  state: State,
+  one: Period,
+  other: Period,
+  now: Moment,
+) -> ProofOnly<Bool> fails nothing {
+  claim result
+
+  (first, second) = (outcome_of(state, one, now), outcome_of(state, other, now))
+  proof_only(
+    if now >= Moment.epoch() and first is :replied(x) and second is :replied(y) {
+      every line in x.city {
+        if other.from <= line.from < other.to {
+          any same in y.city { identical(line, same) }
+        }
+      }
+    }
+  )
+}
+
+// Adding up the districts is the same as going once through the hour's stored trips.
+pub proof fn no_trip_counts_twice(state: State, hour: Moment, figure: Figure, now: Moment) {
+  claim city_figure(state, hour, figure, now)
+    == trips_during(state, hour)
+      .filter(row => is_crowded(state, hour, row.1.cell.district()))
+      .sum(row => share(row.1, figure, now))
+
+  sum_by_districts(
+    crowds(state, hour),
+    trips_during(state, hour),
+    row => row.1.cell.district(),
+    row => share(row.1, figure, now),
+    district => trips_there(state, hour, district).sum(row => share(row.1, figure, now)),
+  )
+  filter_same(
+    trips_during(state, hour),
+    row => crowds(state, hour).has(row.1.cell.district()),
+    row => is_crowded(state, hour, row.1.cell.district()),
+  )
+}
+
+// The same goes for the hour's idle time, if it's an amount that cars could have reported.
+pub proof fn no_idle_time_counts_twice(state: State, hour: Moment) {
+  require is_possible(idle_during(state, hour))
+
+  claim city_idle_micros(state, hour)
+    == idle_during(state, hour)
+      .filter(row => is_crowded(state, hour, row.0.district()))
+      .sum(row => row.1.micros())
+
+  prove every district in crowds(state, hour) {
+    disclosure.total_idle(idle_there(state, hour, district)).micros()
+      == idle_there(state, hour, district).sum(row => row.1.micros())
+  } by {
+    a_part_is_possible(district, idle_during(state, hour))
+    total_idle_is_exact(idle_there(state, hour, district))
+  }
+
+  sum_by_districts(
+    crowds(state, hour),
+    idle_during(state, hour),
+    row => row.0.district(),
+    row => row.1.micros(),
+    district => disclosure.total_idle(idle_there(state, hour, district)).micros(),
+  )
+  filter_same(
+    idle_during(state, hour),
+    row => crowds(state, hour).has(row.0.district()),
+    row => is_crowded(state, hour, row.0.district()),
+  )
+}
+
+spec fn is_possible(idle: [(Cell, Duration)]) -> Bool {
+  (every row in idle { row.1 >= 0s }) and idle.sum(row => row.1.micros()) <= most_micros
+}
+
+proof fn a_part_is_possible(district: District, idle: [(Cell, Duration)]) {
+  require every row in idle { row.1 >= 0s }
+
+  claim every row in disclosure.idle_of(district, idle) { row.1 >= 0s }
+  claim disclosure.idle_of(district, idle).sum(row => row.1.micros())
+    <= idle.sum(row => row.1.micros())
+}
+
+proof fn total_idle_is_exact(idle: [(Cell, Duration)]) {
+  require is_possible(idle)
+
+  claim disclosure.total_idle(idle).micros() == idle.sum(row => row.1.micros())
+
+  if not idle.is_empty() { total_idle_is_exact(idle[..idle.size - 1]) }
+}
+
+proof fn sum_by_districts<T: Exact>(
+  districts: [District],
+  items: [T],
+  district_of: fn(T) -> District,
+  of_item: fn(T) -> Int,
+  of_district: fn(District) -> Int,
+) {
+  require has_no_repeats(districts)
+  require every district in districts {
+    of_district(district) == items.filter(item => district_of(item) == district).sum(of_item)
+  }
+
+  claim districts.sum(of_district)
+    == items.filter(item => districts.has(district_of(item))).sum(of_item)
+
+  if districts.last() is some(last) {
+    others = districts[..districts.size - 1]
+    sum_by_districts(others, items, district_of, of_item, of_district)
+    one_more_district(others, last, items, district_of, of_item)
+    filter_same(
+      items,
+      item => districts.has(district_of(item)),
+      item => (others + [last]).has(district_of(item)),
+    )
+  } else {
+    filter_none(items, item => districts.has(district_of(item)))
+  }
+}
+
+proof fn one_more_district<T: Exact>(
+  others: [District],
+  last: District,
+  items: [T],
+  district_of: fn(T) -> District,
+  of_item: fn(T) -> Int,
+) {
+  require not others.has(last)
+
+  claim items.filter(item => (others + [last]).has(district_of(item))).sum(of_item)
+    == items.filter(item => others.has(district_of(item))).sum(of_item)
+      + items.filter(item => district_of(item) == last).sum(of_item)
+}
+
 proof fn shown_adds_up(shown: Map<District, Tally>, state: State, hour: Moment, now: Moment) {
   require every district: District { shown.has(district) == is_crowded(state, hour, district) }
   require every district, tally in shown {
