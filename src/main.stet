@@ -4,7 +4,8 @@
 //   trip_rules.stet and idle_rules.stet have the longer rules, and rows.stet and
 //   declining_cars.stet read for the reports.
 // - recounts.stet brings the stored trips up to date at the start, if their rules have changed.
-// - trip_pieces.stet, trip_declines.stet and privacy.stet are proofs, which never run.
+// - trip_pieces.stet, trip_declines.stet, city_lines.stet and privacy.stet are proofs, which never
+//   run.
 // - The rest is plain calculation: bookings, trips and cars make sense of what's posted, and
 //   tallies, shortages and disclosure make the reports, over grid's cells and periods' slots.
 import cores

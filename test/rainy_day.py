@@ -151,8 +151,18 @@ def check_reports(sent):
     [pole] = [area for area in areas if area["cells"][0]["center"]["lat"] < 0]
     assert pole["declining_cars"] == DECLINING_CARS, pole
 
-    districts = get("analyst", "/totals")["districts"]
+    report = get("analyst", "/totals")
+    districts = report["districts"]
     assert districts and all(district["trips"] >= 10 for district in districts)
+    assert [line["from"] for line in report["city"]] == sorted({row["from"] for row in districts})
+    for line in report["city"]:
+        rows = [row for row in districts if row["from"] == line["from"]]
+        for name in ["requests", "trips", "served", "abandoned", "open"]:
+            assert line[name] == sum(row[name] for row in rows), (name, line)
+
+        # Each district's idle time was rounded down by less than a tenth.
+        tenths = sum(round(row["idle_car_minutes"] * 10) for row in rows)
+        assert 0 <= round(line["idle_car_minutes"] * 10) - tenths < len(rows), line
 
 
 def main():
