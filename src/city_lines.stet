@@ -116,11 +116,6 @@ pub proof fn no_trip_counts_twice(state: State, hour: Moment, figure: Figure, no
     row => share(row.1, figure, now),
     district => trips_there(state, hour, district).sum(row => share(row.1, figure, now)),
   )
-  filter_same(
-    trips_during(state, hour),
-    row => crowds(state, hour).has(row.1.cell.district()),
-    row => is_crowded(state, hour, row.1.cell.district()),
-  )
 }
 
 // The same goes for the hour's idle time, if it's an amount that cars could have reported.
@@ -146,11 +141,6 @@ pub proof fn no_idle_time_counts_twice(state: State, hour: Moment) {
     row => row.0.district(),
     row => row.1.micros(),
     district => disclosure.total_idle(idle_there(state, hour, district)).micros(),
-  )
-  filter_same(
-    idle_during(state, hour),
-    row => crowds(state, hour).has(row.0.district()),
-    row => is_crowded(state, hour, row.0.district()),
   )
 }
 
@@ -193,13 +183,6 @@ proof fn sum_by_districts<T: Exact>(
     others = districts[..districts.size - 1]
     sum_by_districts(others, items, district_of, of_item, of_district)
     one_more_district(others, last, items, district_of, of_item)
-    filter_same(
-      items,
-      item => districts.has(district_of(item)),
-      item => (others + [last]).has(district_of(item)),
-    )
-  } else {
-    filter_none(items, item => districts.has(district_of(item)))
   }
 }
 
@@ -242,6 +225,7 @@ proof fn shown_adds_up(shown: Map<District, Tally>, state: State, hour: Moment, 
     )
   }
 
+  // Each of the four counts is one of those figures.
   sum_same(shown.values(), tally => tally.requests, tally => tally.figure(:requests))
   sum_same(shown.values(), tally => tally.served, tally => tally.figure(:served))
   sum_same(shown.values(), tally => tally.abandoned, tally => tally.figure(:abandoned))
@@ -267,7 +251,6 @@ proof fn sum_of_values(
 
   claim shown.values().sum(of_tally) == districts.sum(of_district)
 
-  sum_same(shown.entry_list(), entry => of_tally(entry.value), entry => of_district(entry.key))
   sum_in_any_order(shown.keys(), districts, of_district)
 }
 

@@ -215,16 +215,15 @@ proof fn lines_agree(
     any other in y.city { identical(line, other) }
   } by {
     cities_agree(a, b, line.from, now)
-    prove line.is_right(b, now)
   }
 
   prove every line in y.city {
     any other in x.city { identical(line, other) }
   } by {
     cities_agree(a, b, line.from, now)
-    prove line.is_right(a, now)
   }
 
+  // Both have the same lines, and are in the order of their hours.
   same_members_sorted(x.city, y.city, (first, second) => first.from < second.from)
 }
 
