@@ -1,5 +1,36 @@
 # Reviews
 
+## 2027-01-09, second review, at 1beca1f
+**No bug found.** This one read the running code, and tried on the built server what the review below didn't.
+
+### What was tried
+- **Upgrades.** The releases at 4c86521 and 480c02c were built. The first took 388,000 posts and was killed. Its data was recounted straight through, in 64 MB, and three times with signals on the way and the two later releases taking turns. Each time the reports matched those of a new store with the same posts, and the last three also did after 97,000 more.
+- **Going back.** An older release refused data in the middle of a recount, or with one decline or one true `reports_declines`, as README.md says. The newer one then gave the same reports.
+- **Reports during late news.** 1,942 were made while 80,000 posts split and joined trips. Each counted every request once.
+- **Writes that fail,** by a limit on a file's size. Posts got 507, just those that got 204 were counted, and it recovered with no restart.
+- **The real clock.** Open trips in a published hour became abandoned on time, in all three reports.
+- **HTTP and settings.** Chunked, pipelined and cut-off posts, ways for an analyst to reach `/cells`, and leaks in headers. Two tokens for one app, one token in two lists, and malformed lists.
+- **Size.** A storm of 9 million posts with random ids, where a quarter hour's `declining_cars` matched a separate count. 600,000 car ids in 64 MB, and 4,900 cells that were short all day.
+- Not tried: Stet's own backups, since this toolchain leaves out `stet doc BACKUPS`, and a server clock that jumps. A copy of a stopped server's data folder opens.
+
+### For the owner to decide
+These follow the written rules or fail with an error, but could hurt a user. They add to the nine below, and the worst come first.
+
+1. **One area has one cause, so one rider can reverse it for a whole neighborhood.** At 18:01, 20 riders in one cell are `no_car`, and 20 in a cell two steps east are `declined`. That's two areas, each with the right cause. One more `no_car` rider in the cell between them makes it one `lacking_cars` area. If a car declines that rider, all of it is `cars_declined`. Both say `reported`, and only the cells' own counts show the split. In a storm in which everyone gave up, one area had 1,150 cells.
+2. **A fleet that posts only when something changes hides its idle cars.** Ten cars report idle at 17:45 and busy at 18:45, and three riders give up beside them at 18:01. The area has 0 idle minutes and is `lacking_cars`, with the basis `guessed`. That's the 5-minute rule, but "Before you connect an app or a fleet" doesn't say that an idle car has to post that often.
+3. **After a very large storm, the day's `/shortages` can't be had.** In each row, riders arrive over four hours, ask six times and give up, and every id of a rider or a request is a UUID. README.md's figure is 4.6 s for 3.5 million declines. `/cells` and `/totals` took under 0.2 s throughout.
+
+   | Riders | Declines of each request | The day's `/shortages`, for one planner |
+   |-|-|-|
+   | 100,000 | 1 | 7.7 s |
+   | 100,000 | 5 | 14 s |
+   | 200,000 | 5 | 26 s |
+   | 250,000 | 5 | 504 after 30 s, on both tries |
+
+   - With 200,000, eight planners at once all got 504, though posts weren't slowed. Four got 503 when the store compacted its files, which it did about a minute after a start.
+   - One hour's report still worked with 250,000, in 10 s, but neither the error nor README.md says to ask for less.
+4. **A phone with no position yet moves its trip out of the city, for good.** Ten riders ask at latitude 0, longitude 0, and again from Singapore 30 seconds later. All ten trips count at 0, 0, where `/totals` lists a district, and Singapore has none. Posting the first request again with the right place gets 409 `id_reused`.
+
 ## 2027-01-09, at ccbe529
 **No bug found.** Everything below was run on the built server.
 
