@@ -558,6 +558,54 @@ test "declines show that cars declined, with no positions and in any order" {
   })
 }
 
+test "a second cancellation leaves a shortage as it was, in any order of posts" {
+  again = each("23:00:00", "10:40:00")
+  var unsent: List<Int> = [0, 1, 2, 3, 4]
+  with_server(() => {
+    while not unsent.is_empty() {
+      step = unsent.swap_remove(each(0..unsent.size))
+      status = if unsent.has(if step < 3 { 0 } else { 3 }) { 202 } else { 204 }
+      for rider in ["bo", "cy", "di"] {
+        match step {
+          0 => ask_at("10:00:00", "{rider} 1", rider)
+          1 => end_at("10:02:00", "/cancellations", "{rider} 1", status: status)
+          2 => end_at(again, "/cancellations", "{rider} 1", status: status)
+          3 => ask_at("10:50:00", "{rider} 2", rider, across_town)
+          else => end_at("10:55:00", "/pickups", "{rider} 2", status: status)
+        }
+      }
+    }
+
+    expect local_counts()
+      == [Counts { requests: 3, abandoned: 3 }, Counts { requests: 3, served: 3 }]
+    day = local_report("/shortages")
+    expect day.int_at("areas.size") == 1
+    expect day.text_at("areas.0.from") == "2026-12-01T02:00:00.000Z"
+    expect day.text_at("areas.0.to") == "2026-12-01T02:15:00.000Z"
+  })
+}
+
+test "a second cancellation doesn't blame a car that declined after the rider had gone" {
+  (cancellations, counts, cause, cars): (List<Text>, (Int, Int, Int), Text, Int) = each(
+    (["08:02:00", "23:00:00"], (0, 3, 0), "lacking_cars", 0),
+    (["23:00:00", "08:02:00"], (0, 3, 0), "lacking_cars", 0),
+    (["23:00:00"], (3, 0, 0), "cars_declined", 1),
+  )
+
+  with_server(() => {
+    for rider in ["ann", "bo", "cy"] {
+      ask_at("08:00:00", rider, rider, reports_declines: true)
+      decline_at("08:20:00", rider, "7")
+      for canceled in cancellations { end_at(canceled, "/cancellations", rider) }
+    }
+
+    day = local_report("/shortages")
+    expect day.int_at("areas.size") == 1 and reasons(day, "areas.0") == counts
+    expect day.text_at("areas.0.cause") == cause and day.text_at("areas.0.basis") == "reported"
+    expect day.int_at("areas.0.declining_cars") == cars
+  })
+}
+
 test "an idle car isn't blamed once the app says that nobody declined" {
   with_server(() => {
     for rider in ["ann", "bo", "cy"] { ask_at("18:01:00", rider, rider) }
