@@ -67,6 +67,15 @@ pub proof fn order_and_repeats_change_nothing(booking: Booking, a: Event, b: Eve
   claim booking.with_event(a)?.with_event(a) == booking.with_event(a)
 }
 
+// A rider gives up only once. With the proof above, no order of posts lets a cancellation leave any
+// trace unless it's the earliest.
+pub proof fn only_the_earliest_cancellation_counts(booking: Booking, first: Moment, again: Moment) {
+  require first <= again
+
+  claim booking.with_event(:canceled(first))?.with_event(:canceled(again))
+    == booking.with_event(:canceled(first))
+}
+
 // A decline, or a request that's posted again, changes nothing but what's known of declines.
 pub proof fn declines_change_nothing_else(booking: Booking, event: Event) {
   require event is :declined(_, _)

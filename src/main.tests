@@ -1067,6 +1067,7 @@ data Group {
   canceled_after: Few?,
   cancels_late: Bool,  // This moves the cancellation to around an hour after the request.
   picked_up_after: Few?,
+  canceled_again_after: Few? = none,  // This is in steps of 8 minutes, and may be the earlier one.
   refusals: Refusals = [],
   is_flagged: Bool = false,
 }
@@ -1088,6 +1089,11 @@ fn rides_of(groups: [Group]) -> List<Ride> {
   for group in groups {
     asked = group.when.minute()
     cancels_from = if group.cancels_late { min(asked + 54, 516) } else { asked }
+    cancellations = [
+      group.canceled_after.map(steps => cancels_from + steps * 2),
+      group.canceled_again_after.map(steps => min(asked + steps * 8, 540)),
+    ].filter_map(it => it)
+
     for n in 0..group.crowd.riders {
       rides.push(Ride {
         app: if group.is_red { "red" } else { "blue" },
@@ -1095,7 +1101,7 @@ fn rides_of(groups: [Group]) -> List<Ride> {
         rider: "rider{if group.skips_first_rider { n + 1 } else { n }}",
         spot: group.spot,
         asked,
-        canceled: group.canceled_after.map(steps => cancels_from + steps * 2),
+        cancellations,
         picked_up: group.picked_up_after.map(steps => asked + steps * 2),
         declines: group.refusals
           .filter(it => n % 2 == 0 or not it.skips_riders)
@@ -1155,21 +1161,21 @@ fn post_sighting(seen: Sighting) -> Reply {
 
 // A flagged request is also posted without its flag.
 fn post_in_any_order(rides: [Ride]) {
-  var unsent = List.filled_by(rides.size * 6, i => i)
+  var unsent = List.filled_by(rides.size * 7, i => i)
   while not unsent.is_empty() {
     next = Sim.below(unsent.size)
-    (ride, kind) = (rides[unsent[next] / 6], unsent[next] % 6)
+    (ride, kind) = (rides[unsent[next] / 7], unsent[next] % 7)
     if Sim.below(5) < 4 { _ = unsent.swap_remove(next) }
     reply = match kind {
       0 => ask(ride.app, ride.id, ride.rider, ride.asked, ride.spot.place())
-      1 => cancel(ride.app, ride.id, ride.canceled else continue)
-      2 => pick_up(ride.app, ride.id, ride.picked_up else continue)
-      3 => {
+      1 | 2 => cancel(ride.app, ride.id, ride.cancellations.get(kind - 1) else continue)
+      3 => pick_up(ride.app, ride.id, ride.picked_up else continue)
+      4 => {
         if not ride.is_flagged { continue }
         ask(ride.app, ride.id, ride.rider, ride.asked, ride.spot.place(), is_flagged: true)
       }
       else => {
-        Decline { car, minute } = ride.declines.get(kind - 4) else continue
+        Decline { car, minute } = ride.declines.get(kind - 5) else continue
         decline(ride.app, ride.id, car, minute)
       }
     }
@@ -1224,7 +1230,7 @@ fn post_ride(ride: Ride) {
     expect decline(ride.app, ride.id, it.car, it.minute).status() == 204
   }
 
-  if ride.canceled is some(minute) { expect cancel(ride.app, ride.id, minute).status() == 204 }
+  for minute in ride.cancellations { expect cancel(ride.app, ride.id, minute).status() == 204 }
   if ride.picked_up is some(minute) { expect pick_up(ride.app, ride.id, minute).status() == 204 }
 }
 

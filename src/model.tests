@@ -25,7 +25,7 @@ pub data Ride {
   rider: Text,
   spot: Spot,
   asked: Int,
-  canceled: Int?,
+  cancellations: List<Int>,
   picked_up: Int?,
   declines: List<Decline>,
   is_flagged: Bool,
@@ -53,7 +53,7 @@ pub fn Day.of(rides: [Ride]) -> Day {
 
 fn deadline(trip: [Ride]) -> Int {
   if trip.filter_map(ride => ride.picked_up).max() is some(pickup) { return pickup + 10 }
-  ends = trip.map(ride => match ride.canceled {
+  ends = trip.map(ride => match ride.cancellations.min() {
     some(minute) if minute - ride.asked <= 60 => minute + 30
     else => ride.asked + 60
   })
@@ -119,7 +119,7 @@ fn Day.figures(self, spots: [Spot], from: Int, to: Int) -> Figures {
 // The cars whose declines of this ride count, each with its app.
 fn Ride.declining_cars(self) -> List<(Text, Text)> {
   var limit = @asked + 60
-  if @canceled is some(minute) and minute < limit { limit = minute }
+  if @cancellations.min() is some(minute) and minute < limit { limit = minute }
   @declines.filter(it => it.minute <= limit or it.minute <= @asked).map(it => (@app, it.car))
 }
 
