@@ -18,6 +18,7 @@
 12. Declines and `reports_declines` never change which trips there are, their outcomes, or anything that an analyst sees.
 13. No trip and no idle minute is counted twice in the city's lines.
 14. An hour's line in `city` is the same in every report that covers that hour, given the same posts and the same clock.
+15. Only the earliest of a request's cancellations has any effect on a report, whichever is posted first.
 
 ## Other rules
 - Data is kept for good, and nothing that's posted can be withdrawn.
@@ -25,11 +26,11 @@
 - An id has 1 to 128 bytes. A request's id that's sent again with another rider, time or cell gets 409 `id_reused`.
 - A time more than 2 minutes ahead of the server's clock gets 400 `in_future`, and one before 1970 gets `too_old`. So post an advance booking when its search for a car begins.
 - A street hail counts only if it's posted as a request and a pickup. A pickup whose request never arrives counts for nothing.
-- A pickup overrules a cancellation. Of two cancellations or two pickups of one request, the later counts. One that's dated before its request counts as coming at once.
-- A cancellation that's dated over an hour after its request is saved like any other. As the later one, it makes a request that was also canceled in time count as having got no answer.
+- A pickup overrules a cancellation. Of two pickups of one request, the later counts. A cancellation or a pickup that's dated before its request counts as coming at once.
+- Only a request's earliest cancellation is kept, so one that's dated too early by mistake can't be corrected.
 - A pickup counts however late it's dated, so one that's dated hours after its request joins all of the rider's requests in between.
 - Of one car's declines of one request, only the earliest time is kept, since a later one could never count without it. A decline whose request never arrives counts for nothing.
-- A decline's limit moves with its request's cancellation. So one that was too late counts once a later cancellation arrives, and a nightly sweep makes the limit an hour. If the cancellation is dated before its request, the limit is the request's own time.
+- A decline that counted stops counting if a cancellation arrives that's dated before it. If the cancellation is dated before its request, the limit is the request's own time.
 - A `reports_declines` of null gets 400. A request that's refused doesn't set it.
 - An `unexplained` trip is matched with the idle minutes of the cell and quarter hour where it started, which can be wrong both ways. Cars that left at 18:05 are blamed for riders who first asked at 18:12, and cars that stood from 18:15 beside riders who had asked at 18:14 aren't.
 - Late news corrects the counts, even totals that were published. So an analyst who compares two replies can see one nameless trip change.

@@ -30,14 +30,20 @@ pub fn Event.time(self) -> Moment {
   }
 }
 
-// Returns none if the booking is for a different request. Of two cancellations or two pickups, the
-// later one counts, whichever arrives first. Of two declines, it's the earlier.
+// Returns none if the booking is for a different request. Of two cancellations or two declines, the
+// earlier one counts, whichever arrives first. Of two pickups, it's the later.
 pub fn Booking.with_event(self, event: Event) -> Booking? {
   claim (result is none)
     == (event is :requested(new, _) and @request is some(known) and known != new)
   claim if result is some(booking) { booking.keeps(self) and booking.keeps(only(event)) }
   claim if result is some(booking) {
     booking.reports_declines == (@reports_declines or event is :requested(_, true))
+  }
+
+  // No time of a cancellation is made up, and no other event moves it.
+  claim if result is some(booking) {
+    booking.canceled_at == @canceled_at
+      or (event is :canceled(at) and booking == Booking { ..self, canceled_at: at })
   }
 
   match event {
@@ -47,7 +53,7 @@ pub fn Booking.with_event(self, event: Event) -> Booking? {
       request,
       reports_declines: reports_declines or @reports_declines,
     }
-    :canceled(at) => Booking { ..self, canceled_at: max(at, @canceled_at else at) }
+    :canceled(at) => Booking { ..self, canceled_at: min(at, @canceled_at else at) }
     :picked_up(at) => Booking { ..self, picked_up_at: max(at, @picked_up_at else at) }
     :declined(_, at) => Booking { ..self, declined_at: min(at, @declined_at else at) }
   }
@@ -92,7 +98,7 @@ pub proof fn declines_change_nothing_else(booking: Booking, event: Event) {
 // Whether this booking has everything that an earlier version of it had.
 pub fn Booking.keeps(self, earlier: Booking) -> Bool {
   (earlier.request is none or @request == earlier.request)
-    and is_no_earlier(@canceled_at, earlier.canceled_at)
+    and is_no_later(@canceled_at, earlier.canceled_at)
     and is_no_earlier(@picked_up_at, earlier.picked_up_at)
     and is_no_later(@declined_at, earlier.declined_at)
     and (@reports_declines or not earlier.reports_declines)

@@ -372,9 +372,11 @@ test "a cancellation counts for an hour after its request, and not a second long
   })
 }
 
-test "a request that's canceled both in time and too late got no answer" {
+test "a request that's canceled both in time and too late was canceled in time" {
   cancellations = each(["08:05:00", "22:00:00"], ["22:00:00", "08:05:00"])
-  (retried, picked_up, abandoned) = each(("08:50:00", "08:55:00", 0), ("09:10:00", "09:15:00", 1))
+  (retried, picked_up, abandoned) =
+    each(("08:35:00", "08:40:00", 0), ("08:50:00", "08:55:00", 1), ("09:10:00", "09:15:00", 1))
+
   with_server(() => {
     ask_at("08:00:00", "1", "ann")
     for canceled in cancellations { end_at(canceled, "/cancellations", "1") }
@@ -457,7 +459,7 @@ test "a request that got no answer can be declined for an hour, and not a second
   })
 }
 
-test "a decline that was too late counts once a later cancellation arrives" {
+test "a decline that was too late stays so when a later cancellation arrives" {
   canceled = each("18:10:00", "22:00:00")
   with_server(() => {
     ask_at("18:00:00", "1", "ann")
@@ -465,7 +467,7 @@ test "a decline that was too late counts once a later cancellation arrives" {
     decline_at("18:10:00", "1", "7")
     expect local_reasons() == [(0, 0, 1)]
     end_at(canceled, "/cancellations", "1")
-    expect local_reasons() == [(1, 0, 0)]
+    expect local_reasons() == [(0, 0, 1)]
   })
 }
 

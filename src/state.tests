@@ -28,6 +28,10 @@ test "what an app has posted is kept" {
   expect not is_allowed(before, state => state.bookings.put(key, Booking { canceled_at: at }))
   expect not is_allowed(before, state => state.bookings.remove(key))
 
+  before.bookings.put(key, Booking { canceled_at: at })
+  expect is_allowed(before, state => state.bookings.put(key, Booking { canceled_at: at - 1s }))
+  expect not is_allowed(before, state => state.bookings.put(key, Booking { canceled_at: at + 1s }))
+
   before.bookings.put(key, Booking { reports_declines: true })
   expect not is_allowed(before, state => state.bookings.put(key, Booking {}))
 }
