@@ -395,6 +395,55 @@ test "a pickup holds its trip open however late it's dated" {
   })
 }
 
+test "a pickup that's dated the next day serves only its own trip" {
+  with_server(() => {
+    ask_at("08:00:00", "1", "ann")
+    ask_at("18:00:00", "2", "ann")
+    pickup = json.object().put("request", "1").put("at", "2026-12-02T09:05:00+08:00")
+    expect client("red").post("/pickups", pickup.finish()).status() == 204
+    expect local_counts() == [Counts { requests: 2, served: 1, abandoned: 1 }]
+  })
+}
+
+test "a request from an unset clock that's picked up today swallows none of its rider's trips" {
+  with_server(() => {
+    for asked in ["08:00:00", "13:00:00", "18:00:00"] { ask_at(asked, asked, "ann") }
+    body = json.object().put("request", "4").put("rider", "ann").put("at", "1970-01-01T00:00:00Z")
+    expect client("red")
+        .post("/requests", body.put("lat", 1.284).put("lon", 103.851).finish())
+        .status()
+      == 204
+    end_at("20:00:00", "/pickups", "4")
+    expect local_counts() == [Counts { requests: 3, abandoned: 3 }]
+
+    for zone in ["Z", "%2B08:00"] {
+      first_day =
+        client("planner").get("/cells?from=1970-01-01T00:00:00{zone}&to=1970-01-02T00:00:00{zone}")
+      expect first_day.int_at("cells.0.requests") == 1
+        and outcomes(first_day, "cells.0") == (1, 0, 0)
+    }
+  })
+}
+
+test "a pickup counts as coming 3 hours after its request at the latest" {
+  (pickups, joined): (List<Text>, Int) = each(
+    (["15:00:00"], 1),
+    (["11:00:00"], 1),
+    (["10:59:59"], 0),
+    (["15:00:00", "08:05:00"], 1),
+    (["08:05:00", "15:00:00"], 1),
+  )
+
+  with_server(() => {
+    ask_at("08:00:00", "1", "ann")
+    for picked_up in pickups { end_at(picked_up, "/pickups", "1") }
+    ask_at("11:10:00", "2", "ann", across_town)
+    ask_at("11:10:01", "3", "ann", across_town)
+    expect local_counts()
+      == [Counts { requests: 1 + joined, served: 1 }, Counts { requests: 2 - joined, abandoned: 1 }]
+  })
+}
+
 test "a rider who is in a car isn't unmet because their other app tries again" {
   with_server(() => {
     ask_at("18:00:00", "1", "di")
@@ -709,6 +758,24 @@ test "data from before declines keeps its causes until apps post more" {
     before = local_report("/shortages")
     start([])
     expect local_report("/shortages").body == before.body
+  })
+}
+
+// What the program saved under version 2 of the trips' rules. On December 1 it was given the posts
+// of the tests above of a second cancellation, at 23:00, and of a pickup that's dated the next day.
+const version_2_files: [(Str, [u8])] = embed "../test/version_2/"
+
+test "a saved far-off pickup is recounted, and a saved sweep gives way to an earlier cancellation" {
+  scenarios.run(main, settings: token_settings(), files: version_2_files, () => {
+    expect local_counts() == [Counts { requests: 8, served: 4, abandoned: 1 }]
+    for rider in ["bo", "cy", "di"] { end_at("10:02:00", "/cancellations", "{rider} 1") }
+    mended: List<Counts> = [
+      Counts { requests: 5, served: 1, abandoned: 4 },
+      Counts { requests: 3, served: 3 },
+    ]
+    expect local_counts() == mended
+    start([])
+    expect local_counts() == mended
   })
 }
 
