@@ -1137,6 +1137,9 @@ data Group {
   cancels_late: Bool,  // This moves the cancellation to around an hour after the request.
   picked_up_after: Few?,
   canceled_again_after: Few? = none,  // This is in steps of 8 minutes, and may be the earlier one.
+
+  // This moves the request back by 190 minutes, and leaves its pickup where it was.
+  is_backdated: Bool = false,
   refusals: Refusals = [],
   is_flagged: Bool = false,
 }
@@ -1156,7 +1159,7 @@ type Groups = List<Group> where it.size <= 10
 fn rides_of(groups: [Group]) -> List<Ride> {
   var rides = List<Ride>()
   for group in groups {
-    asked = group.when.minute()
+    asked = group.when.minute() - if group.is_backdated { 190 } else { 0 }
     cancels_from = if group.cancels_late { min(asked + 54, 516) } else { asked }
     cancellations = [
       group.canceled_after.map(steps => cancels_from + steps * 2),
@@ -1171,7 +1174,7 @@ fn rides_of(groups: [Group]) -> List<Ride> {
         spot: group.spot,
         asked,
         cancellations,
-        picked_up: group.picked_up_after.map(steps => asked + steps * 2),
+        picked_up: group.picked_up_after.map(steps => group.when.minute() + steps * 2),
         declines: group.refusals
           .filter(it => n % 2 == 0 or not it.skips_riders)
           .map(it => it.of_request_at(asked)),
@@ -1261,7 +1264,7 @@ fn expect_reports_of(groups: [Group], shifts: [Shift]) {
   }
 
   post_in_any_order(rides)
-  for slot in 315..555 by 15 {
+  for slot in 135..555 by 15 {
     expect report("planner", "/cells", slot, slot + 15).body == day.cells(slot, slot + 15)
   }
 

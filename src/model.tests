@@ -52,7 +52,8 @@ pub fn Day.of(rides: [Ride]) -> Day {
 }
 
 fn deadline(trip: [Ride]) -> Int {
-  if trip.filter_map(ride => ride.picked_up).max() is some(pickup) { return pickup + 10 }
+  pickups = trip.filter_map(ride => ride.picked_up.map(minute => min(minute, ride.asked + 180)))
+  if pickups.max() is some(pickup) { return pickup + 10 }
   ends = trip.map(ride => match ride.cancellations.min() {
     some(minute) if minute - ride.asked <= 60 => minute + 30
     else => ride.asked + 60

@@ -9,17 +9,28 @@ fn minute(n: Int) -> Moment { Moment.epoch() + n * 1m }
 // Times are in minutes.
 data Ride { rider: Text, asked: Int, canceled: Int? = none, picked_up: Int? = none }
 
-// When a trip closed under version 1 of the rules.
-fn old_deadline(trip: [Ride]) -> Int {
-  if trip.filter_map(ride => ride.picked_up).max() is some(pickup) { return pickup + 2 }
-  30 + (trip.map(ride => ride.canceled else (ride.asked + 30)).max() else panic("it has a ride"))
+// When a trip closed under version 1 or 2 of the rules.
+fn old_deadline(trip: [Ride], version: Int) -> Int {
+  if trip.filter_map(ride => ride.picked_up).max() is some(pickup) {
+    return pickup + if version == 1 { 2 } else { 10 }
+  }
+
+  ends = trip.map(ride => match ride.canceled {
+    some(canceled) if version == 1 or canceled <= ride.asked + 60 => canceled
+    else => ride.asked + 30
+  })
+
+  30 + (ends.max() else panic("it has a ride"))
 }
 
-fn saved_by_version_1(rides: [Ride]) -> State {
+fn saved_by(version: Int, rides: [Ride]) -> State {
   var state = State {}, old_trips = List<List<Ride>>()
+  state.recount = Recount { rules_version: version }
   for id, ride in rides { state.bookings.put(("red", id.zero_pad(4)), ride.booking()) }
   for ride in rides.sorted_by(it => it.asked) {
-    match old_trips.find_where(it => it[0].rider == ride.rider and ride.asked <= old_deadline(it)) {
+    match old_trips.find_where(
+      it => it[0].rider == ride.rider and ride.asked <= old_deadline(it, version)
+    ) {
       some(i) => old_trips[i].push(ride)
       none => old_trips.push([ride])
     }
@@ -30,7 +41,7 @@ fn saved_by_version_1(rides: [Ride]) -> State {
     state.trips.put((first.at, first.rider), Trip {
       started_at: first.at,
       cell: first.cell,
-      closes_at: minute(old_deadline(trip)),
+      closes_at: minute(old_deadline(trip, version)),
       requests: trip.size,
       pickups: trip.count(ride => ride.picked_up is not none),
     })
@@ -76,7 +87,14 @@ fn recount(edit state: State) {
 
 // Few values are drawn, so that one rider's trips are often both split and joined.
 type Step = Int where 0 <= it <= 24
-data Story { is_ann: Bool, at: Step, canceled_after: Step?, picked_up_after: Step? }
+
+data Story {
+  is_ann: Bool,
+  at: Step,
+  canceled_after: Step?,
+  picked_up_after: Step?,
+  is_pickup_far_off: Bool,
+}
 
 fn Story.ride(self) -> Ride {
   asked = @at * 10
@@ -84,13 +102,13 @@ fn Story.ride(self) -> Ride {
     rider: if @is_ann { "ann" } else { "anna" },
     asked,
     canceled: @canceled_after.map(n => asked + n * 10),
-    picked_up: @picked_up_after.map(n => asked + n),
+    picked_up: @picked_up_after.map(n => asked + if @is_pickup_far_off { 170 + n * 10 } else { n }),
   }
 }
 
 test "a recount leaves just the trips that the same posts would make today" (stories: List<Story>) {
   history = stories.map(story => story.ride())
-  var state = saved_by_version_1(history)
+  var state = saved_by(each(1, 2), history)
   recount(edit state)
   today = posted_today(history)
   expect state.trips.all().to_list() == today.trips.all().to_list()
@@ -99,7 +117,7 @@ test "a recount leaves just the trips that the same posts would make today" (sto
 
 test "a recount starts over if the one that was cut short was by other rules" {
   history = [Ride { rider: "ann", asked: 0, picked_up: 5 }, Ride { rider: "ann", asked: 8 }]
-  var state = saved_by_version_1(history)
+  var state = saved_by(1, history)
   state.recount = Recount { rules_version: trips.rules_version + 1, after: (minute(8), "ann") }
   recount(edit state)
   expect state.trips.all().to_list() == posted_today(history).trips.all().to_list()
@@ -107,7 +125,7 @@ test "a recount starts over if the one that was cut short was by other rules" {
 
 test "a recount keeps every request of trips that join into one which is too long" {
   desk = List.filled_by(1_200, i => Ride { rider: "desk", asked: i * 8, picked_up: i * 8 + 4 })
-  var state = saved_by_version_1(desk)
+  var state = saved_by(1, desk)
   expect state.trips.size() == 1_200
   recount(edit state)
   expect state.trips.all().values().map(trip => (trip.requests, trip.pickups)) == [(1_200, 1_200)]

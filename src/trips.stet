@@ -159,9 +159,11 @@ spec fn Attempt.was_declined_in_time(self) -> Bool {
   @declined_at is some(time) and @is_in_time(time)
 }
 
-// Only a wait for a car that did come can explain a trip that's open long after its request.
+// Only a wait for a car that did come can explain a trip that's open long after its request, and
+// nobody waits for good.
 spec fn Attempt.may_hold_until(self, time: Moment) -> Bool {
-  time <= @at + 90m or (@picked_up_at is some(pickup) and time <= pickup + 10m)
+  time <= @at + 90m
+    or (@picked_up_at is some(pickup) and time <= pickup + 10m and time <= @at + 3h + 10m)
 }
 
 // Whether a trip that began at `start`, and has had these attempts since, is open at `time`. Once a
@@ -274,8 +276,9 @@ pub fn fold(attempts: [Attempt]) -> List<Trip> {
     }
   }
 
-  // Whatever is posted of it, a request that gets no pickup holds its trip open for 90 minutes at
-  // most. That goes for the trip's end, and for each request that joins it on the way.
+  // Whatever is posted of it, a request holds its trip open for 3 hours and 10 minutes at most, or
+  // 90 minutes if it gets no pickup. That goes for the trip's end, and for each request that joins
+  // it on the way.
   claim every trip in result {
     any attempt in attempts {
       trip.covers(attempt) and attempt.may_hold_until(trip.closes_at)
