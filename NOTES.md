@@ -6,19 +6,20 @@
 ## Rules that must always hold
 1. However often a rider retries, their trip is counted exactly once, as served, abandoned or still open.
 2. A trip is counted at the place and time of its first request.
-3. A rider who eventually gets a car is never counted as unmet.
+3. A rider who eventually gets a car is never counted as unmet. This goes by the time at which the pickup counts, which is at most 3 hours after its request.
 4. What an app has been told is saved is never lost, and the counts don't depend on the order in which it arrives, or on how often.
 5. No idle minute of a car is counted twice, and no busy minute is counted as idle.
 6. Drivers are never blamed without evidence: a `cars_declined` area has a `declined` trip, or an `unexplained` one in a cell with 5 idle minutes.
 7. An analyst sees only coarse totals, and nothing of a place with too few riders.
 8. A request that gets no pickup never keeps its trip open for more than 90 minutes after it was made.
-9. A request made within 10 minutes after one of the rider's pickups never becomes an abandoned trip.
+9. A request made within 10 minutes after one of the rider's pickups never becomes an abandoned trip. This too goes by the time at which the pickup counts.
 10. Trips depend only on what apps posted, and not on its order or on which version saved it.
 11. Each abandoned trip is in exactly one of `declined`, `no_car` and `unexplained`, whatever the order and repeats of the posts. A served or open trip is in none.
 12. Declines and `reports_declines` never change which trips there are, their outcomes, or anything that an analyst sees.
 13. No trip and no idle minute is counted twice in the city's lines.
 14. An hour's line in `city` is the same in every report that covers that hour, given the same posts and the same clock.
 15. Only the earliest of a request's cancellations has any effect on a report, whichever is posted first.
+16. A request that's picked up is in a served trip, and never keeps it open for more than 3 hours and 10 minutes after it was made.
 
 ## Other rules
 - Data is kept for good, and nothing that's posted can be withdrawn.
@@ -28,7 +29,6 @@
 - A street hail counts only if it's posted as a request and a pickup. A pickup whose request never arrives counts for nothing.
 - A pickup overrules a cancellation. Of two pickups of one request, the later counts. A cancellation or a pickup that's dated before its request counts as coming at once.
 - Only a request's earliest cancellation is kept, so one that's dated too early by mistake can't be corrected.
-- A pickup counts however late it's dated, so one that's dated hours after its request joins all of the rider's requests in between.
 - Of one car's declines of one request, only the earliest time is kept, since a later one could never count without it. A decline whose request never arrives counts for nothing.
 - A decline that counted stops counting if a cancellation arrives that's dated before it. If the cancellation is dated before its request, the limit is the request's own time.
 - A `reports_declines` of null gets 400. A request that's refused doesn't set it.

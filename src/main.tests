@@ -386,7 +386,7 @@ test "a request that's canceled both in time and too late was canceled in time" 
   })
 }
 
-test "a pickup holds its trip open however late it's dated" {
+test "a pickup holds its trip open through a wait of hours" {
   with_server(() => {
     ask_at("08:00:00", "1", "ann")
     end_at("10:30:00", "/pickups", "1")

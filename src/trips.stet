@@ -5,13 +5,17 @@ import ./grid { Cell }
 
 // Raise this with any change to what `fold` returns for requests that are already saved, so that
 // the stored trips are recounted.
-pub const rules_version = 2
+pub const rules_version = 3
 
 // A request that's neither canceled nor picked up is taken to have ended after this long.
 const request_lifetime = 30m
 
 // A later cancellation is an app clearing out its stale requests, and not a rider who still waited.
 const longest_wait_to_cancel = 1h
+
+// A later pickup counts as coming this long after its request, since its id or its date is likelier
+// to be wrong than its rider to have waited.
+const longest_wait_for_pickup = 3h
 
 // A request that gets no answer can be declined for this long.
 const longest_wait_to_decline = 1h
@@ -41,7 +45,12 @@ fn Attempt.gave_up_at(self) -> Moment? {
 // Until when another request counts as a retry of this one. An ending that's dated before its
 // request still counts, as if it had come at once.
 fn Attempt.closes_at(self) -> Moment {
-  if @picked_up_at is some(pickup) { return max(pickup, @at) + pickup_grace }
+  claim result == @deadline()
+
+  if @picked_up_at is some(pickup) {
+    return min(max(pickup, @at), @at + longest_wait_for_pickup) + pickup_grace
+  }
+
   (@gave_up_at() else (@at + request_lifetime)) + patience
 }
 
@@ -138,10 +147,16 @@ spec fn Trip.waits_for(self, attempt: Attempt) -> Bool {
   @covers(attempt) and (@pickups == 0 or attempt.picked_up_at is not none)
 }
 
+// The time at which this request's pickup counts, in README.md's terms.
+spec fn Attempt.counted_pickup(self) -> Moment? {
+  pickup = try @picked_up_at
+  if pickup < @at { @at } else if pickup - @at > 3h { @at + 3h } else { pickup }
+}
+
 // The last moment at which a retry of this request may come, in README.md's terms.
 spec fn Attempt.deadline(self) -> Moment {
-  match (@picked_up_at, @canceled_at) {
-    (some(pickup), _) => max(pickup, @at) + 10m
+  match (@counted_pickup(), @canceled_at) {
+    (some(pickup), _) => pickup + 10m
     (none, some(cancellation)) if cancellation - @at <= 1h => max(cancellation, @at) + 30m
     (none, _) => @at + 1h
   }
@@ -222,7 +237,7 @@ pub fn fold(attempts: [Attempt]) -> List<Trip> {
   // they had made by its end.
   claim every trip in result {
     every attempt in attempts {
-      if trip.pickups == 0 and attempt.picked_up_at is some(pickup) {
+      if trip.pickups == 0 and attempt.counted_pickup() is some(pickup) {
         pickup < trip.started_at or attempt.at > trip.closes_at
       }
     }
@@ -232,8 +247,8 @@ pub fn fold(attempts: [Attempt]) -> List<Trip> {
   claim every trip in result {
     every retry in attempts {
       every ride in attempts {
-        if trip.covers(retry) and ride.picked_up_at is some(pickup) {
-          trip.pickups > 0 or not (0s <= retry.at - max(pickup, ride.at) <= 10m)
+        if trip.covers(retry) and ride.counted_pickup() is some(pickup) {
+          trip.pickups > 0 or not (0s <= retry.at - pickup <= 10m)
         }
       }
     }
@@ -330,11 +345,11 @@ pub fn fold(attempts: [Attempt]) -> List<Trip> {
 
     invariant every trip in trips {
       every k in 0..done {
-        if attempts[k].picked_up_at is some(pickup) and attempts[k].at <= trip.closes_at {
+        if attempts[k].counted_pickup() is some(pickup) and attempts[k].at <= trip.closes_at {
           if trip.covers(attempts[k]) {
-            trip.pickups > 0 and pickup <= trip.closes_at
+            trip.pickups > 0 and pickup + 10m <= trip.closes_at
           } else {
-            pickup < trip.started_at
+            pickup + 10m < trip.started_at
           }
         }
       }
