@@ -1,8 +1,52 @@
-// Counts the different cars that declined an area's trips. Their ids don't leave this module.
+// Counts the different cars that declined an area's trips, from a list that it keeps for each
+// request. Their ids don't leave this module.
+import ./bookings { Booking }
 import ./grid { Cell }
 import ./rides
 import ./rows { TripRow }
-import ./state { State }
+import ./state { BookingKey, Decliners, DeclinersKey, State }
+import ./trips { Trip }
+
+// Each decline writes its request's list again, so a list has to be short. Past this many cars,
+// looking up the request's declines adds little to the cost of reading them.
+const max_listed = 32
+
+// Adds a car to a request's list, if its decline counts.
+pub fn add(edit state: State, key: BookingKey, booking: Booking, car: Str, at: Moment) {
+  request = booking.request else return
+  if not rides.attempt_of(booking).counts_decline(at) { return }
+
+  filed_under: DeclinersKey = (request.rider, request.at, key.0, key.1)
+  :few(cars) = (state.decliners.get(filed_under) else Decliners.few([])) else return
+  if cars.has(car) { return }
+  state.decliners.put(filed_under, if cars.size < max_listed { :few(cars + [car]) } else { :many })
+}
+
+// Makes a request's list from its saved declines. They may have come before it, or be too late now
+// that it's canceled.
+pub fn relist(edit state: State, key: BookingKey, booking: Booking) {
+  request = booking.request else return
+  if booking.declined_at is none { return }
+
+  attempt = rides.attempt_of(booking)
+  declines = state.declines.all().under(key).limit(max_listed + 1).to_list()
+  decliners: Decliners = if declines.size > max_listed {
+    :many
+  } else {
+    :few(declines.filter(row => attempt.counts_decline(row.1)).map(row => row.0.2))
+  }
+
+  state.decliners.put((request.rider, request.at, key.0, key.1), decliners)
+}
+
+// Does that for each request of one of the rider's trips.
+pub fn relist_trip(edit state: State, rider: Str, trip: Trip) {
+  during = state.bookings
+    .all_by(it => it.rider)
+    .from((rider, trip.started_at))
+    .through((rider, trip.closes_at))
+  for (key, booking) in during.to_list() { relist(edit state, key, booking) }
+}
 
 // The declined trips that started from `from`, up to but not including `to`, by their cells.
 pub fn declined_trips(
@@ -20,20 +64,24 @@ pub fn declined_trips(
 pub fn count(state: State, declined: [TripRow]) -> Int {
   var cars = Set<(Text, Text)>()
   for ((_, rider), trip) in declined {
-    during = state.bookings
-      .all_by(it => it.rider)
-      .from((rider, trip.started_at))
-      .through((rider, trip.closes_at))
-    for booking in during {
-      attempt = rides.attempt_of(booking.value())
-      if not attempt.has_decline() { continue }
-
-      (app, id) = booking.key()
-      for decline in state.declines.all().under((app, id)) {
-        if attempt.counts_decline(decline.value()) { cars.add((app, decline.key().2)) }
+    during = state.decliners.all().from((rider, trip.started_at)).through((rider, trip.closes_at))
+    for row in during {
+      (_, _, app, id) = row.key()
+      match row.value() {
+        :few(listed) => for car in listed { cars.add((app, car)) }
+        :many => add_unlisted(edit cars, state, (app, id))
       }
     }
   }
 
   cars.size
+}
+
+fn add_unlisted(edit cars: Set<(Text, Text)>, state: State, key: BookingKey) {
+  attempt = rides.attempt_of(state.bookings.get(key) else panic("a list has a booking"))
+  if not attempt.has_decline() { return }
+
+  for decline in state.declines.all().under(key) {
+    if attempt.counts_decline(decline.value()) { cars.add((key.0, decline.key().2)) }
+  }
 }

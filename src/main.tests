@@ -779,6 +779,24 @@ test "a saved far-off pickup is recounted, and a saved sweep gives way to an ear
   })
 }
 
+// On December 3, three riders canceled at 18:05. Car 7 had declined each, car 8 had declined ed,
+// and another was too late. Car 9's decline of "ed again" was still waiting for its request.
+test "declines that an older release saved count from the first report on, and take more posts" {
+  scenarios.run(main, settings: token_settings(), files: version_2_files, () => {
+    query = "/shortages?from=2026-12-03T10:00:00Z&to=2026-12-03T11:00:00Z"
+    expect client("planner").get(query).int_at("areas.0.declining_cars") == 2
+
+    retry =
+      json.object().put("request", "ed again").put("rider", "ed").put("at", "2026-12-03T10:10:00Z")
+    _ = client("red").post("/requests", retry.put("lat", 1.284).put("lon", 103.851).finish())
+    expect client("planner").get(query).int_at("areas.0.declining_cars") == 3
+
+    earlier = json.object().put("request", "ed").put("at", "2026-12-03T10:03:00Z")
+    _ = client("red").post("/cancellations", earlier.finish())
+    expect client("planner").get(query).int_at("areas.0.declining_cars") == 2
+  })
+}
+
 test "a district is withheld from analysts until it has ten different riders in the hour" {
   with_server(() => {
     for minute in [0, 5] { _ = drive("1", minute, "idle") }

@@ -1,7 +1,9 @@
-// Folds the stored trips again if they were saved under other rules than today's. That's done in
-// ordinary changes, which pass `State.rules` as a post does.
+// Folds the stored trips again, and lists their requests' declining cars, if they were saved under
+// other rules than today's. That's done in ordinary changes, which pass `State.rules` as a post
+// does.
 import server/rules
 import ./bookings { RideRequest }
+import ./declining_cars
 import ./rides
 import ./state { Recount, State, database }
 import ./trips
@@ -38,7 +40,11 @@ fn advance(edit state: State, requests: Int) {
     if read >= requests { break }
     recount.after = key
     trip = state.trips.get(key) else continue  // An earlier trip has taken its requests.
-    read += rides.refold_from(edit state, RideRequest { rider: key.1, at: key.0, cell: trip.cell })
+    first = RideRequest { rider: key.1, at: key.0, cell: trip.cell }
+    for refolded in rides.refold_from(edit state, first) {
+      declining_cars.relist_trip(edit state, first.rider, refolded)
+      read += refolded.requests
+    }
   }
 
   state.recount = recount

@@ -7,7 +7,13 @@ import ./trips { Trip }
 fn minute(n: Int) -> Moment { Moment.epoch() + n * 1m }
 
 // Times are in minutes.
-data Ride { rider: Text, asked: Int, canceled: Int? = none, picked_up: Int? = none }
+data Ride {
+  rider: Text,
+  asked: Int,
+  canceled: Int? = none,
+  picked_up: Int? = none,
+  declined: Int? = none,
+}
 
 // When a trip closed under version 1 or 2 of the rules.
 fn old_deadline(trip: [Ride], version: Int) -> Int {
@@ -26,7 +32,13 @@ fn old_deadline(trip: [Ride], version: Int) -> Int {
 fn saved_by(version: Int, rides: [Ride]) -> State {
   var state = State {}, old_trips = List<List<Ride>>()
   state.recount = Recount { rules_version: version }
-  for id, ride in rides { state.bookings.put(("red", id.zero_pad(4)), ride.booking()) }
+  for id, ride in rides {
+    state.bookings.put(("red", id.zero_pad(4)), ride.booking())
+    if ride.declined is some(at) {
+      state.declines.put(("red", id.zero_pad(4), "{id}"), minute(at))
+    }
+  }
+
   for ride in rides.sorted_by(it => it.asked) {
     match old_trips.find_where(
       it => it[0].rider == ride.rider and ride.asked <= old_deadline(it, version)
@@ -59,6 +71,7 @@ fn Ride.booking(self) -> Booking {
     request: @request(),
     canceled_at: @canceled.map(minute),
     picked_up_at: @picked_up.map(minute),
+    declined_at: @declined.map(minute),
   }
 }
 
@@ -69,6 +82,9 @@ fn posted_today(history: [Ride]) -> State {
     _ = rides.record(edit state, key, :requested(ride.request(), false))
     if ride.canceled is some(at) { _ = rides.record(edit state, key, :canceled(minute(at))) }
     if ride.picked_up is some(at) { _ = rides.record(edit state, key, :picked_up(minute(at))) }
+    if ride.declined is some(at) {
+      _ = rides.record(edit state, key, :declined("{id}", minute(at)))
+    }
   }
 
   state
@@ -94,6 +110,7 @@ data Story {
   canceled_after: Step?,
   picked_up_after: Step?,
   is_pickup_far_off: Bool,
+  declined_after: Step?,
 }
 
 fn Story.ride(self) -> Ride {
@@ -103,6 +120,7 @@ fn Story.ride(self) -> Ride {
     asked,
     canceled: @canceled_after.map(n => asked + n * 10),
     picked_up: @picked_up_after.map(n => asked + if @is_pickup_far_off { 170 + n * 10 } else { n }),
+    declined: @declined_after.map(n => asked + n * 5),
   }
 }
 
@@ -113,6 +131,9 @@ test "a recount leaves just the trips that the same posts would make today" (sto
   today = posted_today(history)
   expect state.trips.all().to_list() == today.trips.all().to_list()
   expect state.bookings.all().to_list() == today.bookings.all().to_list()
+  for row in today.trips.all().to_list() {
+    expect declining_cars.count(state, [row]) == declining_cars.count(today, [row])
+  }
 }
 
 test "a recount starts over if the one that was cut short was by other rules" {

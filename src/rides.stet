@@ -1,5 +1,6 @@
 // Saves what apps post, and keeps each rider's stored trips equal to the fold of their requests.
 import ./bookings { Booking, Event, RideRequest }
+import ./declining_cars
 import ./state { BookingKey, DeclineKey, State }
 import ./trips { Attempt, Trip }
 
@@ -43,7 +44,13 @@ pub fn record(edit state: State, key: BookingKey, event: Event) -> Booking {
 
   known = state.bookings.get(key) else Booking {}
   booking = known.with_event(event) else fail Refusal.id_reused
-  if event is :declined(car, at) { keep_earliest(edit state, (key.0, key.1, car), at) }
+  if event is :declined(car, at) {
+    keep_earliest(edit state, (key.0, key.1, car), at)
+    declining_cars.add(edit state, key, booking, car, at)
+  } else if booking != known {
+    declining_cars.relist(edit state, key, booking)
+  }
+
   if booking == known { return booking }
 
   state.bookings.put(key, booking)
@@ -66,9 +73,9 @@ fn refold(edit state: State, changed: RideRequest) -> Trip {
 }
 
 // Folds the stored trip that starts with this request again, along with any that it then runs into.
-// Returns how many requests they have.
-pub fn refold_from(edit state: State, first: RideRequest) -> Int {
-  replace_trips(edit state, first.rider, affected_by(state, first)).sum(trip => trip.requests)
+// Returns the trips that take their place.
+pub fn refold_from(edit state: State, first: RideRequest) -> List<Trip> {
+  replace_trips(edit state, first.rider, affected_by(state, first))
 }
 
 // Stores the fold of a stretch in place of its trips, and returns that.

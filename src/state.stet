@@ -14,6 +14,12 @@ pub type BookingKey = (Text, Text)
 // An app's name, and its own ids for a request and for a car that declined it.
 pub type DeclineKey = (Text, Text, Text)
 
+// A request's rider and time, followed by its BookingKey. So a trip's requests are side by side.
+pub type DeclinersKey = (Text, Moment, Text, Text)
+
+// The cars whose declines of one request count, unless too many declined it to list in one row.
+pub type Decliners = few(List<Text>) | many
+
 // When a trip started, and its rider.
 pub type TripKey = (Moment, Text)
 
@@ -29,6 +35,10 @@ pub type State {
 
   // When each car first declined a request. Any number may, so they aren't in the booking's row.
   pub declines: store.Table<DeclineKey, Moment, store.OnDisk> = store.Table(),
+
+  // These save a report from looking up each request and its declines. They follow from the two
+  // tables above, and only declining_cars.stet edits them. A request with no row has no such cars.
+  pub decliners: store.Table<DeclinersKey, Decliners, store.OnDisk> = store.Table(),
 
   // These follow from the bookings, and only rides.stet edits them.
   pub trips: store.Table<TripKey, Trip, store.OnDisk, TripIndexes> = store.Table(),
@@ -88,7 +98,7 @@ pub proof fn no_decline_is_overlooked_at_first(state: State) {
 pub State is saved_state.Stored {
   fn rules(before: State, after: State, edit tx: Tx) {
     // A new table won't compile until it's listed here.
-    State { bookings: _, declines: _, trips: _, recount: _, cars: _, idle: _ } = after
+    State { bookings: _, declines: _, decliners: _, trips: _, recount: _, cars: _, idle: _ } = after
 
     nothing_lost = after.bookings.all_changes(before.bookings, (_, old_booking, new_booking) => {
       was = old_booking else return true

@@ -3,9 +3,9 @@ part trip_pieces, trip_declines
 
 import ./grid { Cell }
 
-// Raise this with any change to what `fold` returns for requests that are already saved, so that
-// the stored trips are recounted.
-pub const rules_version = 3
+// Raise this with any change to what `fold` returns or declining_cars.stet lists for requests that
+// are already saved, so that they're recounted.
+pub const rules_version = 4
 
 // A request that's neither canceled nor picked up is taken to have ended after this long.
 const request_lifetime = 30m
