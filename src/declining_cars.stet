@@ -25,11 +25,28 @@ pub fn add(edit state: State, key: BookingKey, booking: Booking, car: Str, at: M
 // Makes a request's list from its saved declines. They may have come before it, or be too late now
 // that it's canceled.
 pub fn relist(edit state: State, key: BookingKey, booking: Booking) {
+  proved require state.bookings.row(key) == booking
+
+  claim booking.declined_at is none or state.lists_right_cars(key)
+  claim state.spoils_no_list_of(old state)
+
   request = booking.request else return
   if booking.declined_at is none { return }
 
   attempt = rides.attempt_of(booking)
   declines = state.declines.all().under(key).limit(max_listed + 1).to_list()
+  prove every row in declines {
+    (row.0.0, row.0.1) == key and state.declines.row(row.0) == row.1
+  }
+
+  prove if declines.size <= max_listed {
+    every car: Text {
+      if state.declines.row((key.0, key.1, car)) is some(at) {
+        declines.has(((key.0, key.1, car), at))
+      }
+    }
+  }
+
   decliners: Decliners = if declines.size > max_listed {
     :many
   } else {
@@ -41,11 +58,17 @@ pub fn relist(edit state: State, key: BookingKey, booking: Booking) {
 
 // Does that for each request of one of the rider's trips.
 pub fn relist_trip(edit state: State, rider: Str, trip: Trip) {
+  claim state.spoils_no_list_of(old state)
+
   during = state.bookings
     .all_by(it => it.rider)
     .from((rider, trip.started_at))
     .through((rider, trip.closes_at))
-  for (key, booking) in during.to_list() { relist(edit state, key, booking) }
+  for (key, booking) in during.to_list() {
+    invariant state.spoils_no_list_of(old state)
+
+    relist(edit state, key, booking)
+  }
 }
 
 // The declined trips that started from `from`, up to but not including `to`, by their cells.

@@ -36,12 +36,15 @@ fn advance(edit state: State, requests: Int) {
   var recount = finished, read = 0
   for key in keys {
     invariant state.has_new_trips_under_their_starts(old state)
+    invariant state.spoils_no_list_of(old state)
 
     if read >= requests { break }
     recount.after = key
     trip = state.trips.get(key) else continue  // An earlier trip has taken its requests.
     first = RideRequest { rider: key.1, at: key.0, cell: trip.cell }
     for refolded in rides.refold_from(edit state, first) {
+      invariant state.spoils_no_list_of(old state)
+
       declining_cars.relist_trip(edit state, first.rider, refolded)
       read += refolded.requests
     }

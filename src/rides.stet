@@ -32,6 +32,8 @@ pub fn record(edit state: State, key: BookingKey, event: Event) -> Booking {
     }
   }
 
+  claim if succeeds { state.spoils_no_list_of(old state) }
+
   // A cancellation, a pickup, a decline or a repeat is never refused.
   claim if fails {
     event is :requested(request, _) and (old state).bookings.row(key)?.request != request
@@ -44,6 +46,7 @@ pub fn record(edit state: State, key: BookingKey, event: Event) -> Booking {
 
   known = state.bookings.get(key) else Booking {}
   booking = known.with_event(event) else fail Refusal.id_reused
+  if booking != known { state.bookings.put(key, booking) }
   if event is :declined(car, at) {
     keep_earliest(edit state, (key.0, key.1, car), at)
     declining_cars.add(edit state, key, booking, car, at)
@@ -51,9 +54,9 @@ pub fn record(edit state: State, key: BookingKey, event: Event) -> Booking {
     declining_cars.relist(edit state, key, booking)
   }
 
+  prove state.spoils_no_list_of(old state)
   if booking == known { return booking }
 
-  state.bookings.put(key, booking)
   request = booking.request else return booking
   trip = refold(edit state, request)
   if known.request is none and is_too_long(trip) { fail Refusal.trip_too_long }

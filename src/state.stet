@@ -6,7 +6,7 @@ import ./cars { Report }
 import ./grid { Cell }
 import ./idle_rules
 import ./trip_rules
-import ./trips { Trip }
+import ./trips { Attempt, Trip }
 
 // An app's name, and its own id for a request.
 pub type BookingKey = (Text, Text)
@@ -95,6 +95,46 @@ pub proof fn no_decline_is_overlooked_at_first(state: State) {
   claim state.has_no_overlooked_decline()
 }
 
+// Whether a request's list, unless it's too long to keep, has just the cars whose declines count.
+pub spec fn State.lists_right_cars(self, key: BookingKey) -> Bool {
+  booking = @bookings.row(key) else return true
+  request = booking.request else return true
+  :few(cars) = (@decliners.row((request.rider, request.at, key.0, key.1)) else Decliners.few([]))
+    else return true
+  attempt = Attempt { at: request.at, cell: request.cell, canceled_at: booking.canceled_at }
+  every car: Text {
+    cars.has(car) == (@declines.row((key.0, key.1, car)) is some(at) and attempt.is_in_time(at))
+  }
+}
+
+// Whether each list is filed under the rider and the time of a saved request.
+spec fn State.has_no_stray_list(self) -> Bool {
+  every key: DeclinersKey {
+    @decliners.row(key) is none
+      or (@bookings.row((key.2, key.3))?.request is some(request)
+        and (request.rider, request.at) == (key.0, key.1))
+  }
+}
+
+// This goes request by request, since older data has no lists until it's recounted.
+pub spec fn State.spoils_no_list_of(self, before: State) -> Bool {
+  if before.has_no_overlooked_decline() and before.has_no_stray_list() {
+    @has_no_stray_list() and every key: BookingKey {
+      if before.lists_right_cars(key) { @lists_right_cars(key) }
+    }
+  }
+}
+
+// A new store starts out right, and one from before there were lists has no stray one.
+pub proof fn lists_are_right_at_first(state: State) {
+  require every key: DeclinersKey { state.decliners.row(key) is none }
+
+  claim state.has_no_stray_list()
+  claim every key: BookingKey {
+    state.bookings.row(key) is not none or state.lists_right_cars(key)
+  }
+}
+
 pub State is saved_state.Stored {
   fn rules(before: State, after: State, edit tx: Tx) {
     // A new table won't compile until it's listed here.
@@ -121,6 +161,8 @@ pub State is saved_state.Stored {
       proved require if before.has_no_overlooked_decline() {
         has_earliest and after.has_no_overlooked_decline()
       }
+
+      proved require after.spoils_no_list_of(before)
     }
 
     new_requests =
