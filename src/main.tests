@@ -444,6 +444,27 @@ test "a pickup counts as coming 3 hours after its request at the latest" {
   })
 }
 
+const nowhere = Place { lat: 0.0, lon: 0.0 }
+
+test "a request with no position is refused, and can be posted again with its place" {
+  with_server(() => {
+    for i in 0..10 {
+      body = json.object().put("request", "{i}").put("rider", "{i}").put("at", local("18:01:00"))
+      refusal = client("red").post("/requests", body.put("lat", 0).put("lon", 0).finish())
+      expect refusal.status() == 400 and refusal.text_at("error") == "no_position"
+      ask_at("18:01:30", "{i} again", "{i}")
+    }
+
+    expect local_report("/cells").json_at("cells.0.cell") == `{"q":13239,"r":190}`
+    expect local_counts() == [Counts { requests: 10, abandoned: 10 }]
+    for i in 0..10 { ask_at("18:01:00", "{i}", "{i}") }
+    expect local_counts() == [Counts { requests: 20, abandoned: 10 }]
+
+    ask_at("18:01:00", "on the equator", "ann", Place { ..downtown, lat: 0.0 })
+    drive_at("18:00:00", "idle", place: nowhere)
+  })
+}
+
 test "a rider who is in a car isn't unmet because their other app tries again" {
   with_server(() => {
     ask_at("18:00:00", "1", "di")
