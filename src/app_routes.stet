@@ -30,6 +30,9 @@ data Ending is Json { request: Name, at: Moment }
 data Decline is Json { request: Name, car: Name, at: Moment }
 
 fn post_request(app: App, request: Request, new: NewRequest) -> Response {
+  // A saved place can't be corrected, so nothing is saved without one. Any real place is passed on.
+  claim if new.lat == 0.0 and new.lon == 0.0 { fails and save never called } else { save called }
+
   posted = RideRequest { rider: new.rider, at: new.at, cell: grid.cell_at(new.lat, new.lon) }
   save(app, request, new.request, :requested(posted, new.reports_declines))
 }

@@ -465,6 +465,19 @@ test "a request with no position is refused, and can be posted again with its pl
   })
 }
 
+test "however its numbers are spelled, a request is refused just if both are zero" {
+  zeros: List<Text> = ["0", "-0", "0.0", "-0.0", "0e5"]
+  numbers = zeros + ["0.000001", "-1e-300", "90"]
+  (lat, lon) = (each(numbers), each(numbers))
+  with_server(() => {
+    fields = `{"request":"1","rider":"ann","at":"2027-03-01T00:00:00Z","lat":`
+    reply = client("red").post("/requests", fields + lat + `,"lon":` + lon + "}")
+    has_place = not (zeros.has(lat) and zeros.has(lon))
+    expect reply.status() == if has_place { 204 } else { 400 }
+    expect report("planner", "/cells").int_at("cells.size") == if has_place { 1 } else { 0 }
+  })
+}
+
 test "a rider who is in a car isn't unmet because their other app tries again" {
   with_server(() => {
     ask_at("18:00:00", "1", "di")
