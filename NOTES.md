@@ -13,7 +13,7 @@
 7. An analyst sees only coarse totals, and nothing of a place with too few riders.
 8. A request that gets no pickup never keeps its trip open for more than 90 minutes after it was made.
 9. A request made within 10 minutes after one of the rider's pickups never becomes an abandoned trip. This too goes by the time at which the pickup counts.
-10. Trips depend only on what apps posted, and not on its order or on which version saved it.
+10. Trips depend only on what apps posted, and not on its order or on which version saved it. The only exceptions are a request of which an older release kept just the latest cancellation, and one that it saved at 0, 0.
 11. Each abandoned trip is in exactly one of `declined`, `no_car` and `unexplained`, whatever the order and repeats of the posts. A served or open trip is in none.
 12. Declines and `reports_declines` never change which trips there are, their outcomes, or anything that an analyst sees.
 13. No trip and no idle minute is counted twice in the city's lines.
@@ -46,4 +46,5 @@
 - A retry counts in `requests` at its trip's place and time, and not its own.
 - Idle minutes are rounded down to a tenth. Cells with no trips and no idle time aren't listed.
 - Open trips aren't unmet, so a shortage shows 30 to 90 minutes after its riders' last tries.
-- Any place on Earth is accepted, but away from the equator cells are narrower from east to west, and they don't join across longitude 180.
+- A request at exactly 0, 0 gets `no_position` whatever its time, and even if it repeats one that an older release saved.
+- Any other place on Earth is accepted, but away from the equator cells are narrower from east to west, and they don't join across longitude 180.

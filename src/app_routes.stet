@@ -33,6 +33,10 @@ fn post_request(app: App, request: Request, new: NewRequest) -> Response {
   // A saved place can't be corrected, so nothing is saved without one. Any real place is passed on.
   claim if new.lat == 0.0 and new.lon == 0.0 { fails and save never called } else { save called }
 
+  // This is what a phone sends until it knows where it is.
+  is_missing = new.lat == 0.0 and new.lon == 0.0
+  error.check(not is_missing, "Post it again once it has a position.", code: "no_position")
+
   posted = RideRequest { rider: new.rider, at: new.at, cell: grid.cell_at(new.lat, new.lon) }
   save(app, request, new.request, :requested(posted, new.reports_declines))
 }

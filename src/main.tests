@@ -831,6 +831,20 @@ test "declines that an older release saved count from the first report on, and t
   })
 }
 
+test "a request that an older release saved with no position stays where it is" {
+  scenarios.run(main, settings: token_settings(), files: version_2_files, () => {
+    body = json.object().put("request", "hal").put("rider", "hal").put("at", "2026-12-04T10:01:00Z")
+    for (place, code) in [(nowhere, "no_position"), (downtown, "id_reused")] {
+      again = body.put("lat", place.lat).put("lon", place.lon).finish()
+      expect client("red").post("/requests", again).text_at("error") == code
+    }
+
+    cells = client("planner").get("/cells?from=2026-12-04T10:00:00Z&to=2026-12-04T11:00:00Z")
+    expect cells.json_at("cells.0.cell") == `{"q":0,"r":0}`
+      and outcomes(cells, "cells.0") == (0, 1, 0)
+  })
+}
+
 test "a district is withheld from analysts until it has ten different riders in the hour" {
   with_server(() => {
     for minute in [0, 5] { _ = drive("1", minute, "idle") }
