@@ -1013,6 +1013,22 @@ test "the city's lines leave out withheld districts, so subtracting shows nothin
   })
 }
 
+test "a line of the city says how many districts it adds up, and nothing of the withheld ones" {
+  with_server(() => {
+    crowd_at("18:01:00", 10, "a")
+    for i in 0..10 { end_at("18:05:00", "/pickups", "a{i}") }
+    alone = local_totals()
+    crowd_at("18:01:00", 9, "b", across_town)
+    expect local_totals().body == alone.body
+    expect lines(alone, "city") == ["18:00 10/10/10/0/0/0.0"]
+    expect alone.int_at("city.0.districts_counted") == 1
+
+    crowd_at("18:01:00", 10, "b", across_town)
+    expect lines(local_totals(), "city") == ["18:00 20/20/10/10/0/0.0"]
+    expect local_totals().int_at("city.0.districts_counted") == 2
+  })
+}
+
 test "a trip that's still open in a published hour is open in the city's line until it closes" {
   with_server(() => {
     strand(9, "rider", 360)
