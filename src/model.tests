@@ -246,7 +246,7 @@ data DistrictRow is Json {
   figures: Flat<Figures>,
 }
 
-data CityRow is Json { from: Moment, to: Moment, figures: Flat<Figures> }
+data CityRow is Json { from: Moment, to: Moment, figures: Flat<Figures>, districts_counted: Int }
 
 // The body of the reply to GET /totals.
 pub fn Day.totals(self, from: Int, to: Int) -> Text {
@@ -267,7 +267,12 @@ pub fn Day.totals(self, from: Int, to: Int) -> Text {
 
     figures = @figures(listed, hour, hour + 60)
     if figures.trips == 0 { continue }
-    city.push(CityRow { from: moment(hour), to: moment(hour + 60), figures: Flat(figures) })
+    city.push(CityRow {
+      from: moment(hour),
+      to: moment(hour + 60),
+      figures: Flat(figures),
+      districts_counted: rows.count(row => row.from == moment(hour)),
+    })
   }
 
   json.object()

@@ -157,6 +157,7 @@ def check_reports(sent):
     assert [line["from"] for line in report["city"]] == sorted({row["from"] for row in districts})
     for line in report["city"]:
         rows = [row for row in districts if row["from"] == line["from"]]
+        assert line["districts_counted"] == len(rows), line
         for name in ["requests", "trips", "served", "abandoned", "open"]:
             assert line[name] == sum(row[name] for row in rows), (name, line)
 
