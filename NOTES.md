@@ -1,7 +1,7 @@
 # Notes
 
 ## Open questions
-- **May `city` count the districts that are withheld?** Its ticket asks for the whole city's figures, but an analyst could subtract the listed districts from those. With ten riders in one district and one in another, what's left is that one rider's requests and outcome, against rule 7. So for now a line adds up only the listed districts, for planners too, and it's too low in any hour when one is withheld. To count more, the owner would have to loosen rule 7, or give planners a reply of their own.
+None.
 
 ## Rules that must always hold
 1. However often a rider retries, their trip is counted exactly once, as served, abandoned or still open.

@@ -23,7 +23,7 @@ data DistrictTotals is Json {
   totals: Flat<Totals>,
 }
 
-data CityTotals is Json { from: Moment, to: Moment, totals: Flat<Totals> }
+data CityTotals is Json { from: Moment, to: Moment, totals: Flat<Totals>, districts_counted: Int }
 
 data TotalsReport is Json {
   published_until: Moment,
@@ -110,7 +110,12 @@ fn totals_in(state: State, from: Moment, now: Moment) -> (List<DistrictTotals>, 
 // This counts only the districts that are shown, or subtracting them would give the withheld ones.
 fn city_totals(shown: Map<District, Tally>, from: Moment) -> CityTotals? {
   if shown.is_empty() { return none }
-  CityTotals { from, to: from + 1h, totals: Flat(tallies.sum(shown.values()).totals()) }
+  CityTotals {
+    from,
+    to: from + 1h,
+    totals: Flat(tallies.sum(shown.values()).totals()),
+    districts_counted: shown.size,
+  }
 }
 
 fn district_totals(shown: Map<District, Tally>, from: Moment) -> List<DistrictTotals> {

@@ -44,6 +44,7 @@ spec fn CityTotals.is_right(self, state: State, now: Moment) -> Bool {
   totals = @totals.value
   not crowds(state, @from).is_empty()
     and @to == @from + 1h
+    and @districts_counted == crowds(state, @from).size
     and totals.requests == city_figure(state, @from, :requests, now)
     and totals.served == city_figure(state, @from, :served, now)
     and totals.abandoned == city_figure(state, @from, :abandoned, now)
@@ -207,7 +208,7 @@ proof fn shown_adds_up(shown: Map<District, Tally>, state: State, hour: Moment, 
       and tally.idle == disclosure.total_idle(idle_there(state, hour, district))
   }
 
-  claim shown.is_empty() == crowds(state, hour).is_empty()
+  claim shown.size == crowds(state, hour).size
   claim shown.values().sum(tally => tally.requests) == city_figure(state, hour, :requests, now)
   claim shown.values().sum(tally => tally.served) == city_figure(state, hour, :served, now)
   claim shown.values().sum(tally => tally.abandoned) == city_figure(state, hour, :abandoned, now)
@@ -224,6 +225,8 @@ proof fn shown_adds_up(shown: Map<District, Tally>, state: State, hour: Moment, 
       district => trips_there(state, hour, district).sum(row => share(row.1, figure, now)),
     )
   }
+
+  sum_of_values(shown, crowds(state, hour), _ => 1, _ => 1)
 
   // Each of the four counts is one of those figures.
   sum_same(shown.values(), tally => tally.requests, tally => tally.figure(:requests))

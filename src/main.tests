@@ -916,7 +916,8 @@ test "the city's line for an hour adds up its districts" {
     expect lines(totals, "districts") == ["18:00 10/10/4/6/0/0.0", "18:00 13/12/0/12/0/0.0"]
     expect totals.json_at("city")
       == `[{"from":"2026-12-01T10:00:00.000Z","to":"2026-12-01T11:00:00.000Z","requests":23,`
-        + `"trips":22,"served":4,"abandoned":18,"open":0,"idle_car_minutes":0.0}]`
+        + `"trips":22,"served":4,"abandoned":18,"open":0,"idle_car_minutes":0.0,`
+        + `"districts_counted":2}]`
   })
 }
 

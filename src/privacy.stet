@@ -230,7 +230,7 @@ proof fn lines_agree(
 proof fn cities_agree(a: State, b: State, hour: Moment, now: Moment) {
   require agree_where_shown(a, b, now), hour.micros() % (1h).micros() == 0, now - hour >= 3h
 
-  claim crowds(a, hour).is_empty() == crowds(b, hour).is_empty()
+  claim crowds(a, hour).size == crowds(b, hour).size
   claim city_idle_micros(a, hour) == city_idle_micros(b, hour)
   claim every figure: Figure {
     if figure is :requests | :served | :abandoned | :open {
@@ -270,6 +270,7 @@ proof fn cities_agree(a: State, b: State, hour: Moment, now: Moment) {
     }
   }
 
+  sum_in_any_order(crowds(a, hour), crowds(b, hour), _ => 1)
   sum_same(
     crowds(a, hour),
     district => disclosure.total_idle(idle_there(a, hour, district)).micros(),
