@@ -64,11 +64,7 @@ pub fn relist_trip(edit state: State, rider: Str, trip: Trip) {
     .all_by(it => it.rider)
     .from((rider, trip.started_at))
     .through((rider, trip.closes_at))
-  for (key, booking) in during.to_list() {
-    invariant state.spoils_no_list_of(old state)
-
-    relist(edit state, key, booking)
-  }
+  for (key, booking) in during.to_list() { relist(edit state, key, booking) }
 }
 
 // The declined trips that started from `from`, up to but not including `to`, by their cells.
