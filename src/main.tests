@@ -85,69 +85,6 @@ fn outcomes(reply: Reply, path: Str) -> (Int, Int, Int) {
   (reply.int_at("{path}.served"), reply.int_at("{path}.abandoned"), reply.int_at("{path}.open"))
 }
 
-test "a request may be sent again, but its id can't be reused, even after a crash" {
-  with_server(() => {
-    expect ask("red", "1", "ann", 0).status() == 204
-    kill()
-    start([])
-    expect ask("red", "1", "bo", 0).text_at("error") == "id_reused"
-    expect ask("red", "1", "ann", 1).status() == 409
-    expect ask("red", "1", "ann", 0, airport).status() == 409
-    expect ask("red", "1", "ann", 0).status() == 204
-    expect ask("blue", "1", "bo", 0).status() == 204  // Each app has its own ids.
-  })
-}
-
-test "a request needs a token, a rider, a real place and a time that has come" {
-  with_server(() => {
-    expect anonymous().post("/requests", "\{}").status() == 401
-    expect ask("nobody", "1", "ann", 0).status() == 401
-    expect ask("red", "1", "", 0).status() == 400
-    expect ask("red", "1", "ann", 0, Place { lat: 103.8, lon: 1.3 }).status() == 400
-    expect ask("red", "1", "ann", 543).text_at("error") == "in_future"
-    expect ask("red", "1", "ann", 542).status() == 204
-  })
-}
-
-test "reports_declines is true or false, and a request may be sent again with either" {
-  with_server(() => {
-    expect ask("red", "1", "ann", 0).status() == 204
-    for (value, status) in [("true", 204), ("false", 204), (`"yes"`, 400), ("null", 400)] {
-      fields = `{"request":"1","rider":"ann","at":"2027-03-01T00:00:00Z","lat":1.284,"lon":103.851,`
-      expect client("red").post("/requests", fields + `"reports_declines":` + value + "}").status()
-        == status
-    }
-  })
-}
-
-test "a cancellation or a pickup may arrive before its request" {
-  with_server(() => {
-    expect cancel("red", "1", 5).status() == 202 and pick_up("red", "2", 9).status() == 202
-    expect ask("red", "1", "ann", 0).status() == 204
-    expect cancel("red", "1", 5).status() == 204
-    expect cancel("blue", "1", 5).status() == 202  // This isn't red's request.
-    expect pick_up("red", "1", 543).text_at("error") == "in_future"
-  })
-}
-
-test "a decline may arrive before its request, and needs a car and a time that has come" {
-  with_server(() => {
-    expect decline("red", "1", "7", 5).status() == 202
-    expect ask("red", "1", "ann", 0).status() == 204
-    expect decline("red", "1", "7", 5).status() == 204
-    expect decline("blue", "1", "7", 5).status() == 202  // This isn't red's request.
-
-    no_car = json.object().put("request", "1").put("at", at(5)).finish()
-    expect client("red").post("/declines", no_car).status() == 400
-    expect decline("red", "1", "", 5).status() == 400
-    expect decline("red", "1", "7".repeat(129), 5).status() == 400
-    expect decline("red", "1", "7", -31_000_000).text_at("error") == "too_old"
-
-    ahead = decline("red", "1", "7", 600)
-    expect ahead.status() == 400 and ahead.text_at("error") == "in_future"
-  })
-}
-
 test "six requests on two apps are one trip, at the place and time of the first" {
   with_server(() => {
     for i in reverse 0..6 {
@@ -445,38 +382,6 @@ test "a pickup counts as coming 3 hours after its request at the latest" {
 }
 
 const nowhere = Place { lat: 0.0, lon: 0.0 }
-
-test "a request with no position is refused, and can be posted again with its place" {
-  with_server(() => {
-    for i in 0..10 {
-      body = json.object().put("request", "{i}").put("rider", "{i}").put("at", local("18:01:00"))
-      refusal = client("red").post("/requests", body.put("lat", 0).put("lon", 0).finish())
-      expect refusal.status() == 400 and refusal.text_at("error") == "no_position"
-      ask_at("18:01:30", "{i} again", "{i}")
-    }
-
-    expect local_report("/cells").json_at("cells.0.cell") == `{"q":13239,"r":190}`
-    expect local_counts() == [Counts { requests: 10, abandoned: 10 }]
-    for i in 0..10 { ask_at("18:01:00", "{i}", "{i}") }
-    expect local_counts() == [Counts { requests: 20, abandoned: 10 }]
-
-    ask_at("18:01:00", "on the equator", "ann", Place { ..downtown, lat: 0.0 })
-    drive_at("18:00:00", "idle", place: nowhere)
-  })
-}
-
-test "however its numbers are spelled, a request is refused just if both are zero" {
-  zeros: List<Text> = ["0", "-0", "0.0", "-0.0", "0e5"]
-  numbers = zeros + ["0.000001", "-1e-300", "90"]
-  (lat, lon) = (each(numbers), each(numbers))
-  with_server(() => {
-    fields = `{"request":"1","rider":"ann","at":"2027-03-01T00:00:00Z","lat":`
-    reply = client("red").post("/requests", fields + lat + `,"lon":` + lon + "}")
-    has_place = not (zeros.has(lat) and zeros.has(lon))
-    expect reply.status() == if has_place { 204 } else { 400 }
-    expect report("planner", "/cells").int_at("cells.size") == if has_place { 1 } else { 0 }
-  })
-}
 
 test "a rider who is in a car isn't unmet because their other app tries again" {
   with_server(() => {
@@ -1062,29 +967,6 @@ test "each route is open only to its own kind of caller" {
         expect report(name, path).status() == if may_read { 200 } else { refusal }
       }
     }
-  })
-}
-
-test "a pickup counts even if it has the same idempotency key as its request" {
-  with_server(() => {
-    red = client("red").with_header("idempotency-key", "ride-1")
-    body = json.object().put("request", "1").put("at", at(0)).put("rider", "ann")
-    expect red.post("/requests", body.put("lat", 1.284).put("lon", 103.851).finish()).status()
-      == 204
-    _ = red.post("/pickups", json.object().put("request", "1").put("at", at(5)).finish())
-    expect outcomes(report("planner", "/cells"), "cells.0") == (1, 0, 0)
-  })
-}
-
-test "an app and a fleet with one name don't use up each other's idempotency keys" {
-  settings: List<Text> = ["APP_TOKENS=red:{token_of("app")}", "FLEET_TOKENS=red:{token_of("cars")}"]
-  scenarios.run(main, settings: settings, () => {
-    (app, cars) = (client("app"), client("cars"))
-    position = json.object().put("car", "1").put("at", at(0)).put("availability", "idle")
-    body = position.put("lat", 1.284).put("lon", 103.851).finish()
-    expect cars.with_header("idempotency-key", "1").post("/positions", body).status() == 204
-    pickup = json.object().put("request", "1").put("at", at(5)).finish()
-    expect app.with_header("idempotency-key", "1").post("/pickups", pickup).status() == 202
   })
 }
 

@@ -16,7 +16,7 @@ pub table Spot | lat: F64 | lon: F64 | cell: (Int, Int) | district: (Int, Int) {
   downtown     | 1.284    | 103.851  | (13239, 190)     | (13238, 192)
   marina       | 1.284    | 103.8588 | (13240, 190)     | (13238, 192)
   gardens      | 1.284    | 103.8666 | (13241, 190)     | (13243, 190)
-  airport      | 1.357    | 103.988  | (13251, 201)     | (13251, 202)
+  across_town  | 1.35     | 103.98   | (13251, 200)     | (13251, 202)
 }
 
 pub data Ride {
