@@ -85,56 +85,6 @@ fn outcomes(reply: Reply, path: Str) -> (Int, Int, Int) {
   (reply.int_at("{path}.served"), reply.int_at("{path}.abandoned"), reply.int_at("{path}.open"))
 }
 
-test "six requests on two apps are one trip, at the place and time of the first" {
-  with_server(() => {
-    for i in reverse 0..6 {
-      app = if i % 2 == 0 { "red" } else { "blue" }
-      _ = ask(app, "{i}", "ann", 14 + i * 5, if i == 0 { downtown } else { airport })
-    }
-
-    first_slot = report("planner", "/cells", 0, 15)
-    expect first_slot.int_at("cells.size") == 1
-    expect first_slot.json_at("cells.0.cell") == `{"q":13239,"r":190}`
-    expect first_slot.int_at("cells.0.requests") == 6 and first_slot.int_at("cells.0.trips") == 1
-    expect report("planner", "/cells", 15, 1440).int_at("cells.size") == 0
-  })
-}
-
-test "a trip is open, then abandoned, and then served when its pickup is posted late" {
-  with_server(() => {
-    _ = ask("red", "1", "ann", 525)
-    _ = cancel("red", "1", 530)
-    wait(19m)
-    expect outcomes(report("planner", "/cells"), "cells.0") == (0, 0, 1)
-    wait(2m)
-    expect outcomes(report("planner", "/cells"), "cells.0") == (0, 1, 0)
-    _ = pick_up("blue", "1", 545)
-    _ = ask("blue", "1", "ann", 535)
-    expect outcomes(report("planner", "/cells"), "cells.0") == (1, 0, 0)
-  })
-}
-
-test "trips are told apart by a microsecond, and riders by their last byte" {
-  with_server(() => {
-    for rider in ["a", "a\u{0}", "a\u{0}b", "a\u{10ffff}"] {
-      // The one at 01:00 just meets its trip's deadline, and the one at 02:00 just misses the next.
-      for time_of_day in ["02:00:00.000002", "00:00:00.000001", "01:00:00.000001"] {
-        body = json.object()
-          .put("request", "{rider} {time_of_day}")
-          .put("rider", rider)
-          .put("at", "2027-03-01T{time_of_day}Z")
-          .put("lat", 1.284)
-          .put("lon", 103.851)
-        expect client("red").post("/requests", body.finish()).status() == 204
-      }
-    }
-
-    first_hours = report("planner", "/cells", 0, 120)
-    expect first_hours.int_at("cells.0.trips") == 4 and first_hours.int_at("cells.0.requests") == 8
-    expect report("planner", "/cells", 120, 135).int_at("cells.0.trips") == 4
-  })
-}
-
 test "a report covers whole quarter hours, and a day at most" {
   with_server(() => {
     for (from, to) in [(1, 15), (0, 14), (15, 15), (30, 15), (0, 1455)] {
@@ -278,131 +228,7 @@ fn expect_morning_shortage() {
   expect day.text_at("areas.0.to") == "2026-12-01T00:15:00.000Z"
 }
 
-test "a nightly sweep of stale requests leaves the morning's shortage as it was" {
-  is_swept_first = each(false, true)
-  with_server(() => {
-    for rider in ["ann", "bo", "cy"] {
-      if is_swept_first {
-        end_at("22:00:00", "/cancellations", "{rider} am", status: 202)
-      }
-
-      ask_at("08:00:00", "{rider} am", rider)
-      ask_at("17:00:00", "{rider} pm", rider, across_town)
-      end_at("17:05:00", "/pickups", "{rider} pm")
-      if not is_swept_first { end_at("22:00:00", "/cancellations", "{rider} am") }
-    }
-
-    expect local_counts()
-      == [Counts { requests: 3, abandoned: 3 }, Counts { requests: 3, served: 3 }]
-    expect_morning_shortage()
-  })
-}
-
-test "a cancellation counts for an hour after its request, and not a second longer" {
-  (canceled, abandoned) = each(("09:00:00", 0), ("09:00:01", 1))
-  with_server(() => {
-    ask_at("08:00:00", "1", "ann")
-    end_at(canceled, "/cancellations", "1")
-    ask_at("09:30:00", "2", "ann")
-    end_at("09:35:00", "/pickups", "2")
-    expect local_counts() == [Counts { requests: 2, served: 1, abandoned }]
-  })
-}
-
-test "a request that's canceled both in time and too late was canceled in time" {
-  cancellations = each(["08:05:00", "22:00:00"], ["22:00:00", "08:05:00"])
-  (retried, picked_up, abandoned) =
-    each(("08:35:00", "08:40:00", 0), ("08:50:00", "08:55:00", 1), ("09:10:00", "09:15:00", 1))
-
-  with_server(() => {
-    ask_at("08:00:00", "1", "ann")
-    for canceled in cancellations { end_at(canceled, "/cancellations", "1") }
-    ask_at(retried, "2", "ann")
-    end_at(picked_up, "/pickups", "2")
-    expect local_counts() == [Counts { requests: 2, served: 1, abandoned }]
-  })
-}
-
-test "a pickup holds its trip open through a wait of hours" {
-  with_server(() => {
-    ask_at("08:00:00", "1", "ann")
-    end_at("10:30:00", "/pickups", "1")
-    ask_at("09:45:00", "2", "ann")
-    expect local_counts() == [Counts { requests: 2, served: 1 }]
-  })
-}
-
-test "a pickup that's dated the next day serves only its own trip" {
-  with_server(() => {
-    ask_at("08:00:00", "1", "ann")
-    ask_at("18:00:00", "2", "ann")
-    pickup = json.object().put("request", "1").put("at", "2026-12-02T09:05:00+08:00")
-    expect client("red").post("/pickups", pickup.finish()).status() == 204
-    expect local_counts() == [Counts { requests: 2, served: 1, abandoned: 1 }]
-  })
-}
-
-test "a request from an unset clock that's picked up today swallows none of its rider's trips" {
-  with_server(() => {
-    for asked in ["08:00:00", "13:00:00", "18:00:00"] { ask_at(asked, asked, "ann") }
-    body = json.object().put("request", "4").put("rider", "ann").put("at", "1970-01-01T00:00:00Z")
-    expect client("red")
-        .post("/requests", body.put("lat", 1.284).put("lon", 103.851).finish())
-        .status()
-      == 204
-    end_at("20:00:00", "/pickups", "4")
-    expect local_counts() == [Counts { requests: 3, abandoned: 3 }]
-
-    for zone in ["Z", "%2B08:00"] {
-      first_day =
-        client("planner").get("/cells?from=1970-01-01T00:00:00{zone}&to=1970-01-02T00:00:00{zone}")
-      expect first_day.int_at("cells.0.requests") == 1
-        and outcomes(first_day, "cells.0") == (1, 0, 0)
-    }
-  })
-}
-
-test "a pickup counts as coming 3 hours after its request at the latest" {
-  (pickups, joined): (List<Text>, Int) = each(
-    (["15:00:00"], 1),
-    (["11:00:00"], 1),
-    (["10:59:59"], 0),
-    (["15:00:00", "08:05:00"], 1),
-    (["08:05:00", "15:00:00"], 1),
-  )
-
-  with_server(() => {
-    ask_at("08:00:00", "1", "ann")
-    for picked_up in pickups { end_at(picked_up, "/pickups", "1") }
-    ask_at("11:10:00", "2", "ann", across_town)
-    ask_at("11:10:01", "3", "ann", across_town)
-    expect local_counts()
-      == [Counts { requests: 1 + joined, served: 1 }, Counts { requests: 2 - joined, abandoned: 1 }]
-  })
-}
-
 const nowhere = Place { lat: 0.0, lon: 0.0 }
-
-test "a rider who is in a car isn't unmet because their other app tries again" {
-  with_server(() => {
-    ask_at("18:00:00", "1", "di")
-    end_at("18:05:00", "/pickups", "1")
-    ask_at("18:08:00", "1", "di", across_town, app: "blue")
-    end_at("18:09:00", "/cancellations", "1", app: "blue")
-    expect local_counts() == [Counts { requests: 2, served: 1 }]
-  })
-}
-
-test "a served trip takes retries for ten minutes after its pickup, and they add no time" {
-  with_server(() => {
-    ask_at("18:00:00", "1", "ann")
-    end_at("18:05:00", "/pickups", "1")
-    ask_at("18:15:00", "2", "ann", across_town)
-    ask_at("18:15:01", "3", "ann", across_town)
-    expect local_counts()
-      == [Counts { requests: 2, served: 1 }, Counts { requests: 1, abandoned: 1 }]
-  })
-}
 
 // The declined, no_car and unexplained trips at this path in a reply.
 fn reasons(reply: Reply, path: Str) -> (Int, Int, Int) {
@@ -545,33 +371,6 @@ test "declines show that cars declined, with no positions and in any order" {
     expect local_counts() == [Counts { requests: 3, abandoned: 3 }]
     expect local_reasons() == [(3, 0, 0)]
     expect_area((3, 0, 0), "cars_declined", "reported", cars: if cys_app == "red" { 1 } else { 2 })
-  })
-}
-
-test "a second cancellation leaves a shortage as it was, in any order of posts" {
-  again = each("23:00:00", "10:40:00")
-  var unsent: List<Int> = [0, 1, 2, 3, 4]
-  with_server(() => {
-    while not unsent.is_empty() {
-      step = unsent.swap_remove(each(0..unsent.size))
-      status = if unsent.has(if step < 3 { 0 } else { 3 }) { 202 } else { 204 }
-      for rider in ["bo", "cy", "di"] {
-        match step {
-          0 => ask_at("10:00:00", "{rider} 1", rider)
-          1 => end_at("10:02:00", "/cancellations", "{rider} 1", status: status)
-          2 => end_at(again, "/cancellations", "{rider} 1", status: status)
-          3 => ask_at("10:50:00", "{rider} 2", rider, across_town)
-          else => end_at("10:55:00", "/pickups", "{rider} 2", status: status)
-        }
-      }
-    }
-
-    expect local_counts()
-      == [Counts { requests: 3, abandoned: 3 }, Counts { requests: 3, served: 3 }]
-    day = local_report("/shortages")
-    expect day.int_at("areas.size") == 1
-    expect day.text_at("areas.0.from") == "2026-12-01T02:00:00.000Z"
-    expect day.text_at("areas.0.to") == "2026-12-01T02:15:00.000Z"
   })
 }
 

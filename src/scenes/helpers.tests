@@ -147,3 +147,33 @@ fn by_cell<T: Owned>(period: Period, read_cell: fn(Reply, Str) -> T) -> List<T> 
 }
 
 pub fn counts_by_cell(period: Period = local_day()) -> List<Counts> { by_cell(period, counts) }
+
+// Why trips were abandoned.
+pub data Reasons { declined: Int = 0, no_car: Int = 0, unexplained: Int = 0 }
+
+pub fn reasons(reply: Reply, path: Str) -> Reasons {
+  Reasons {
+    declined: reply.int_at("{path}.declined"),
+    no_car: reply.int_at("{path}.no_car"),
+    unexplained: reply.int_at("{path}.unexplained"),
+  }
+}
+
+pub data Area { reasons: Reasons, cause: Text, basis: Text, declining_cars: Int }
+
+// The day has to have just one area, in the quarter hour that starts then, and its first cell has
+// to have all of its abandoned trips.
+pub fn only_area_at(time_of_day: Str, on: Str = "2026-12-01") -> Area {
+  day = shortages(local_day(on))
+  from = time.parse(local(time_of_day, on)) else panic("that's a time")
+  expect day.int_at("areas.size") == 1
+  expect day.text_at("areas.0.from") == time.format(from)
+  expect day.text_at("areas.0.to") == time.format(from + 15m)
+  expect reasons(day, "areas.0.cells.0") == reasons(day, "areas.0")
+  Area {
+    reasons: reasons(day, "areas.0"),
+    cause: day.text_at("areas.0.cause"),
+    basis: day.text_at("areas.0.basis"),
+    declining_cars: day.int_at("areas.0.declining_cars"),
+  }
+}
