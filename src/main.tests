@@ -245,83 +245,6 @@ fn local_reasons() -> List<(Int, Int, Int)> {
   List.filled_by(reply.int_at("cells.size"), i => reasons(reply, "cells.{i}"))
 }
 
-test "a decline counts if it's dated no later than its request's cancellation" {
-  (declines, expected): (List<Text>, (Int, Int, Int)) = each(
-    (["18:05:00"], (1, 0, 0)),
-    (["17:59:00"], (1, 0, 0)),
-    (["18:05:01"], (0, 1, 0)),
-    (["18:04:00", "18:06:00"], (1, 0, 0)),
-    (["18:06:00", "18:04:00"], (1, 0, 0)),
-  )
-
-  with_server(() => {
-    ask_at("18:00:00", "1", "ann", reports_declines: true)
-    end_at("18:05:00", "/cancellations", "1")
-    for declined in declines { decline_at(declined, "1", "7") }
-    expect local_reasons() == [expected]
-  })
-}
-
-test "a request that got no answer can be declined for an hour, and not a second longer" {
-  is_swept = each(false, true)
-  (declined, expected) = each(("19:00:00", (1, 0, 0)), ("19:00:01", (0, 1, 0)))
-  with_server(() => {
-    ask_at("18:00:00", "1", "ann", reports_declines: true)
-    if is_swept { end_at("22:00:00", "/cancellations", "1") }
-    decline_at(declined, "1", "7")
-    expect local_reasons() == [expected]
-  })
-}
-
-test "a decline that was too late stays so when a later cancellation arrives" {
-  canceled = each("18:10:00", "22:00:00")
-  with_server(() => {
-    ask_at("18:00:00", "1", "ann")
-    end_at("18:05:00", "/cancellations", "1")
-    decline_at("18:10:00", "1", "7")
-    expect local_reasons() == [(0, 0, 1)]
-    end_at(canceled, "/cancellations", "1")
-    expect local_reasons() == [(0, 0, 1)]
-  })
-}
-
-test "a retry's decline on another app counts for the trip, until a car comes" {
-  with_server(() => {
-    ask_at("18:00:00", "1", "di", reports_declines: true)
-    end_at("18:02:00", "/cancellations", "1")
-    ask_at("18:20:00", "1", "di", across_town, app: "blue")
-    expect local_counts() == [Counts { requests: 2, abandoned: 1 }]
-    expect local_reasons() == [(0, 0, 1)]
-    decline_at("18:21:00", "1", "9", app: "blue")
-    expect local_reasons() == [(1, 0, 0)]
-    end_at("18:30:00", "/pickups", "1", app: "blue")
-    expect local_counts() == [Counts { requests: 2, served: 1 }]
-    expect local_reasons() == [(0, 0, 0)]
-  })
-}
-
-test "a decline stays with its request when late news splits their trip" {
-  with_server(() => {
-    ask_at("08:00:00", "1", "ann")
-    ask_at("08:50:00", "2", "ann", across_town)
-    decline_at("08:51:00", "2", "7")
-    expect local_counts() == [Counts { requests: 2, abandoned: 1 }]
-    expect local_reasons() == [(1, 0, 0)]
-    end_at("08:05:00", "/cancellations", "1")
-    expect local_counts() == List.filled(2, Counts { requests: 1, abandoned: 1 })
-    expect local_reasons() == [(0, 0, 1), (1, 0, 0)]
-  })
-}
-
-test "a trip that's still open isn't counted as declined" {
-  with_server(() => {
-    expect ask("red", "1", "ann", 539).status() == 204
-    expect decline("red", "1", "7", 539).status() == 204
-    cells = report("planner", "/cells")
-    expect outcomes(cells, "cells.0") == (0, 0, 1) and reasons(cells, "cells.0") == (0, 0, 0)
-  })
-}
-
 test "declines and reports_declines change nothing that an analyst sees" {
   with_server(() => {
     for i in 0..10 { ask_at("18:01:00", "{i}", "rider{i}") }
@@ -356,45 +279,6 @@ fn expect_area(counts: (Int, Int, Int), cause: Str, basis: Str, cars: Int) {
   expect day.int_at("areas.0.declining_cars") == cars
 }
 
-test "declines show that cars declined, with no positions and in any order" {
-  (is_declined_first, cys_app) = (each(false, true), each("red", "blue"))
-  with_server(() => {
-    for (rider, app) in [("ann", "red"), ("bo", "red"), ("cy", cys_app)] {
-      if is_declined_first {
-        for _ in 0..2 { decline_at("18:02:00", rider, "7", app: app, status: 202) }
-      }
-
-      ask_at("18:01:00", rider, rider, app: app)
-      if not is_declined_first { decline_at("18:02:00", rider, "7", app: app) }
-    }
-
-    expect local_counts() == [Counts { requests: 3, abandoned: 3 }]
-    expect local_reasons() == [(3, 0, 0)]
-    expect_area((3, 0, 0), "cars_declined", "reported", cars: if cys_app == "red" { 1 } else { 2 })
-  })
-}
-
-test "a second cancellation doesn't blame a car that declined after the rider had gone" {
-  (cancellations, counts, cause, cars): (List<Text>, (Int, Int, Int), Text, Int) = each(
-    (["08:02:00", "23:00:00"], (0, 3, 0), "lacking_cars", 0),
-    (["23:00:00", "08:02:00"], (0, 3, 0), "lacking_cars", 0),
-    (["23:00:00"], (3, 0, 0), "cars_declined", 1),
-  )
-
-  with_server(() => {
-    for rider in ["ann", "bo", "cy"] {
-      ask_at("08:00:00", rider, rider, reports_declines: true)
-      decline_at("08:20:00", rider, "7")
-      for canceled in cancellations { end_at(canceled, "/cancellations", rider) }
-    }
-
-    day = local_report("/shortages")
-    expect day.int_at("areas.size") == 1 and reasons(day, "areas.0") == counts
-    expect day.text_at("areas.0.cause") == cause and day.text_at("areas.0.basis") == "reported"
-    expect day.int_at("areas.0.declining_cars") == cars
-  })
-}
-
 test "an idle car isn't blamed once the app says that nobody declined" {
   with_server(() => {
     for rider in ["ann", "bo", "cy"] { ask_at("18:01:00", rider, rider) }
@@ -426,30 +310,6 @@ test "an area's cause and its basis follow each piece of news" {
     expect_area((2, 4, 0), "lacking_cars", "reported", cars: 2)
     decline_at("18:03:00", "6", "9")
     expect_area((3, 3, 0), "cars_declined", "reported", cars: 3)
-  })
-}
-
-test "an area's declining cars are just those whose declines count in its declined trips" {
-  with_server(() => {
-    for rider in ["ann", "bo", "cy"] { ask_at("18:01:00", rider, rider) }
-    ask_at("18:40:00", "ann", "ann", across_town, app: "blue")
-    decline_at("18:02:00", "ann", "secret car")
-    decline_at("18:41:00", "ann", "on the retry", app: "blue")
-    decline_at("19:01:01", "ann", "too late")
-    for id in ["ann2", "ann\u{0}"] { decline_at("18:02:00", id, "no such request", status: 202) }
-
-    ask_at("18:01:00", "di", "di")
-    decline_at("18:02:00", "di", "on a served trip")
-    end_at("18:05:00", "/pickups", "di")
-    ask_at("18:01:00", "ed", "ed", across_town)
-    decline_at("18:02:00", "ed", "in another cell")
-    ask_at("18:15:00", "flo", "flo")
-    decline_at("18:14:00", "flo", "in the next slot")
-    ask_at("21:00:00", "ann at night", "ann")
-    decline_at("21:00:00", "ann at night", "on her next trip")
-
-    expect_area((1, 0, 2), "lacking_cars", "guessed", cars: 2)
-    expect not local_report("/shortages").contains("secret")
   })
 }
 

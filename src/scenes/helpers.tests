@@ -141,7 +141,7 @@ pub fn counts(reply: Reply, path: Str) -> Counts {
 }
 
 // Reads each cell, from west to east, so downtown comes first.
-fn by_cell<T: Owned>(period: Period, read_cell: fn(Reply, Str) -> T) -> List<T> {
+pub fn by_cell<T: Owned>(period: Period, read_cell: fn(Reply, Str) -> T) -> List<T> {
   reply = cells(period)
   List.filled_by(reply.int_at("cells.size"), i => read_cell(reply, "cells.{i}"))
 }
