@@ -85,46 +85,10 @@ fn outcomes(reply: Reply, path: Str) -> (Int, Int, Int) {
   (reply.int_at("{path}.served"), reply.int_at("{path}.abandoned"), reply.int_at("{path}.open"))
 }
 
-test "a report covers whole quarter hours, and a day at most" {
-  with_server(() => {
-    for (from, to) in [(1, 15), (0, 14), (15, 15), (30, 15), (0, 1455)] {
-      expect report("planner", "/cells", from, to).text_at("error") == "bad_period"
-    }
-
-    expect client("planner").get("/cells").status() == 400
-  })
-}
-
 // The idle minutes of each cell, from west to east.
 fn idle_minutes(from: Int, to: Int) -> List<Text> {
   reply = report("planner", "/cells", from, to)
   List.filled_by(reply.int_at("cells.size"), i => reply.json_at("cells.{i}.idle_car_minutes"))
-}
-
-test "a car is idle where it last was until its next report, for five minutes at most" {
-  with_server(() => {
-    _ = drive("1", 13, "idle")
-    _ = drive("1", 16, "idle", airport)
-    _ = drive("1", 60, "busy")
-    _ = drive("1", 62, "offline")
-    _ = drive("1", 64, "idle")
-    expect idle_minutes(0, 15) == ["2.0"]
-    expect idle_minutes(15, 30) == ["1.0", "5.0"]
-    expect idle_minutes(0, 1440) == ["3.0", "5.0"]
-  })
-}
-
-test "a repeated or late report adds no idle time" {
-  with_server(() => {
-    for minute in [0, 0, 4, 4] { expect drive("1", minute, "idle").status() == 204 }
-    expect drive("1", 2, "idle").text_at("error") == "out_of_order"
-    expect drive("1", 4, "idle", airport).status() == 409
-    expect drive("1", 5, "parked").status() == 400
-    expect drive("2", -31_000_000, "idle").text_at("error") == "too_old"
-    expect drive("1", 543, "idle").text_at("error") == "in_future"
-    expect drive("1", 2, "idle", fleet: "vans").status() == 204  // This is another car.
-    expect idle_minutes(0, 1440) == ["4.0"]
-  })
 }
 
 // Has this many riders ask for a car and give up.
@@ -133,47 +97,6 @@ fn strand(riders: Int, name: Str, minute: Int, place: Place = downtown) {
     expect ask("red", "{name}{i}", "{name}{i}", minute, place).status() == 204
     expect cancel("red", "{name}{i}", minute + 3).status() == 204
   }
-}
-
-test "shortage areas are listed through the day, each with its cause" {
-  with_server(() => {
-    strand(2, "office", 1)
-    strand(1, "next door", 14, Place { ..downtown, lon: downtown.lon + 0.0078 })
-    strand(4, "flight", 31, airport)
-    for minute in [30, 35, 40] { _ = drive("1", minute, "idle", airport) }
-    strand(5, "still waiting", 530)
-
-    day = report("planner", "/shortages")
-    expect day.int_at("areas.size") == 2
-    expect day.text_at("areas.0.from") == at(0) and day.text_at("areas.0.to") == at(15)
-    expect day.text_at("areas.0.cause") == "lacking_cars"
-    expect day.int_at("areas.0.cells.size") == 2 and outcomes(day, "areas.0") == (0, 3, 0)
-    expect day.text_at("areas.1.from") == at(30)
-    expect day.text_at("areas.1.cause") == "cars_declined"
-    expect day.json_at("areas.1.idle_car_minutes") == "10.0" and day.int_at("areas.1.requests") == 4
-  })
-}
-
-test "a car that takes a fare the moment it's free isn't idle, and hasn't declined" {
-  with_server(() => {
-    strand(3, "office", 1)
-    for car in ["1", "2"] {
-      _ = drive(car, 0, "idle")
-      _ = drive(car, 0, "busy")
-      _ = drive(car, 0, "idle")  // This is a retry of the first.
-      _ = drive(car, 20, "idle")
-    }
-
-    expect idle_minutes(0, 15) == ["0.0"]
-    expect report("planner", "/shortages").text_at("areas.0.cause") == "lacking_cars"
-  })
-}
-
-test "one rider's six requests aren't a shortage" {
-  with_server(() => {
-    for i in 0..6 { _ = ask("red", "{i}", "ann", i) }
-    expect report("planner", "/shortages").int_at("areas.size") == 0
-  })
 }
 
 // The next tests are on 2026-12-01 in Singapore, and their times are to the second.
@@ -277,40 +200,6 @@ fn expect_area(counts: (Int, Int, Int), cause: Str, basis: Str, cars: Int) {
   expect reasons(day, "areas.0") == counts and reasons(day, "areas.0.cells.0") == counts
   expect day.text_at("areas.0.cause") == cause and day.text_at("areas.0.basis") == basis
   expect day.int_at("areas.0.declining_cars") == cars
-}
-
-test "an idle car isn't blamed once the app says that nobody declined" {
-  with_server(() => {
-    for rider in ["ann", "bo", "cy"] { ask_at("18:01:00", rider, rider) }
-    for reported in ["18:00:00", "18:05:00", "18:10:00"] { drive_at(reported, "idle") }
-    expect local_report("/shortages").json_at("areas.0.idle_car_minutes") == "10.0"
-    expect_area((0, 0, 3), "cars_declined", "guessed", cars: 0)
-
-    for flag in [true, false] {
-      for rider in ["ann", "bo", "cy"] { ask_at("18:01:00", rider, rider, reports_declines: flag) }
-      expect_area((0, 3, 0), "lacking_cars", "reported", cars: 0)
-    }
-  })
-}
-
-test "an area's cause and its basis follow each piece of news" {
-  with_server(() => {
-    for n in 1..=6 {
-      ask_at("18:01:00", "{n}", "{n}", reports_declines: n is 3 | 4)
-    }
-
-    for (id, car) in [("1", "7"), ("2", "7"), ("2", "8")] { decline_at("18:02:00", id, car) }
-    expect_area((2, 2, 2), "lacking_cars", "guessed", cars: 2)
-    drive_at("18:00:00", "idle")
-    drive_at("18:05:00", "busy")
-    expect_area((2, 2, 2), "cars_declined", "guessed", cars: 2)
-    ask_at("18:01:00", "5", "5", reports_declines: true)
-    expect_area((2, 3, 1), "cars_declined", "guessed", cars: 2)
-    ask_at("18:01:00", "6", "6", reports_declines: true)
-    expect_area((2, 4, 0), "lacking_cars", "reported", cars: 2)
-    decline_at("18:03:00", "6", "9")
-    expect_area((3, 3, 0), "cars_declined", "reported", cars: 3)
-  })
 }
 
 // What the program saved under version 1 of the trips' rules, when it was given the posts of the

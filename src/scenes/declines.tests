@@ -56,7 +56,7 @@ test "a decline that was too late stays so when a later cancellation arrives" {
 }
 
 test "a second cancellation doesn't blame a car that declined after the rider had gone" {
-  (cancellations, reasons, cause, declining_cars): (List<Text>, Reasons, Text, Int) = each(
+  (cancellations, reasons, cause, cars): (List<Text>, Reasons, Text, Int) = each(
     (["08:02:00", "23:00:00"], Reasons { no_car: 3 }, "lacking_cars", 0),
     (["23:00:00", "08:02:00"], Reasons { no_car: 3 }, "lacking_cars", 0),
     (["23:00:00"], Reasons { declined: 3 }, "cars_declined", 1),
@@ -69,7 +69,7 @@ test "a second cancellation doesn't blame a car that declined after the rider ha
       for canceled in cancellations { post(cancellation(rider, local(canceled))) }
     }
 
-    expect only_area_at("08:00:00") == Area { reasons, cause, basis: "reported", declining_cars }
+    expect only_area_at("08:00:00") == Area(reasons, cause, "reported", cars)
   })
 }
 
@@ -115,7 +115,8 @@ test "a trip that's still open isn't counted as declined" {
 // Which cars an area counts.
 
 test "declines show that cars declined, with no positions and in any order" {
-  (is_declined_first, cys_app) = (each(false, true), each("red", "blue"))
+  is_declined_first = each(false, true)
+  (cys_app, cars) = each(("red", 1), ("blue", 2))
   with_server(() => {
     for (rider, app) in [("ann", "red"), ("bo", "red"), ("cy", cys_app)] {
       by_car_7 = decline(rider, "7", local("18:02:00")).from(app)
@@ -129,12 +130,8 @@ test "declines show that cars declined, with no positions and in any order" {
 
     expect counts_by_cell() == [Counts { requests: 3, abandoned: 3 }]
     expect reasons_by_cell() == [Reasons { declined: 3 }]
-    expect only_area_at("18:00:00") == Area {
-      reasons: Reasons { declined: 3 },
-      cause: "cars_declined",
-      basis: "reported",
-      declining_cars: if cys_app == "red" { 1 } else { 2 },
-    }
+    expect only_area_at("18:00:00")
+      == Area(Reasons { declined: 3 }, "cars_declined", "reported", cars)
   })
 }
 
@@ -159,13 +156,8 @@ test "an area's declining cars are just those whose declines count in its declin
     post(request("ann at night", "ann", local("21:00:00")))
     post(decline("ann at night", "on her next trip", local("21:00:00")))
 
-    expect only_area_at("18:00:00") == Area {
-      reasons: Reasons { declined: 1, unexplained: 2 },
-      cause: "lacking_cars",
-      basis: "guessed",
-      declining_cars: 2,
-    }
-
+    expect only_area_at("18:00:00")
+      == Area(Reasons { declined: 1, unexplained: 2 }, "lacking_cars", "guessed", cars: 2)
     expect not shortages().contains("secret")
   })
 }

@@ -37,6 +37,8 @@ pub fn local(time_of_day: Str, on: Str = "2026-12-01") -> Text { "{on}T{time_of_
 // A minute of the scene's own day, in UTC. A scene starts just after minute 540.
 pub fn today(minute: Int) -> Text { time.format(model.moment(minute)) }
 
+pub fn parsed(at: Str) -> Moment { time.parse(at) else panic("that's a time") }
+
 // A post that hasn't been sent yet. Each field's value is JSON.
 pub data Post { caller: Text, path: Text, fields: Map<Text, Text> = Map() }
 
@@ -101,13 +103,26 @@ pub fn Post.send(self) -> Reply { client(@caller).post(@path, @body()) }
 // Sends a post, which has to get this status.
 pub fn post(it: Post, status: Int = 204) { expect it.send().status() == status }
 
+// Has this many riders ask for a car and get no answer. Each one's id is also their request's.
+pub fn post_crowd(riders: Int, name: Str, at: Str, spot: Spot = :downtown) {
+  for i in 0..riders { post(request("{name}{i}", "{name}{i}", at, spot)) }
+}
+
+// The same, but they cancel 3 minutes later.
+pub fn strand(riders: Int, name: Str, at: Str, spot: Spot = :downtown) {
+  post_crowd(riders, name, at, spot)
+  for i in 0..riders {
+    post(cancellation("{name}{i}", time.format(parsed(at) + 3m)))
+  }
+}
+
 // A reply's status and its error's code.
 pub fn refusal(reply: Reply) -> (Int, Text) { (reply.status(), reply.text_at("error")) }
 
 pub data Period { from: Text, to: Text }
 
 pub fn local_day(on: Str = "2026-12-01") -> Period {
-  midnight = time.parse(local("00:00:00", on)) else panic("that's a date")
+  midnight = parsed(local("00:00:00", on))
   Period { from: time.format(midnight), to: time.format(midnight + 24h) }
 }
 
@@ -148,6 +163,10 @@ pub fn by_cell<T: Owned>(period: Period, read_cell: fn(Reply, Str) -> T) -> List
 
 pub fn counts_by_cell(period: Period = local_day()) -> List<Counts> { by_cell(period, counts) }
 
+pub fn idle_minutes_by_cell(period: Period = local_day()) -> List<Text> {
+  by_cell(period, (reply, path) => reply.json_at("{path}.idle_car_minutes"))
+}
+
 // Why trips were abandoned.
 pub data Reasons { declined: Int = 0, no_car: Int = 0, unexplained: Int = 0 }
 
@@ -161,11 +180,15 @@ pub fn reasons(reply: Reply, path: Str) -> Reasons {
 
 pub data Area { reasons: Reasons, cause: Text, basis: Text, declining_cars: Int }
 
+pub fn Area.new(reasons: Reasons, cause: Str, basis: Str, cars: Int) -> Area {
+  Area { reasons, cause, basis, declining_cars: cars }
+}
+
 // The day has to have just one area, in the quarter hour that starts then, and its first cell has
 // to have all of its abandoned trips.
 pub fn only_area_at(time_of_day: Str, on: Str = "2026-12-01") -> Area {
   day = shortages(local_day(on))
-  from = time.parse(local(time_of_day, on)) else panic("that's a time")
+  from = parsed(local(time_of_day, on))
   expect day.int_at("areas.size") == 1
   expect day.text_at("areas.0.from") == time.format(from)
   expect day.text_at("areas.0.to") == time.format(from + 15m)
