@@ -168,21 +168,6 @@ fn local_reasons() -> List<(Int, Int, Int)> {
   List.filled_by(reply.int_at("cells.size"), i => reasons(reply, "cells.{i}"))
 }
 
-test "declines and reports_declines change nothing that an analyst sees" {
-  with_server(() => {
-    for i in 0..10 { ask_at("18:01:00", "{i}", "rider{i}") }
-    before = local_report("/totals", "analyst")
-    expect before.int_at("districts.size") == 1 and not before.contains("declined")
-    for i in 0..10 {
-      ask_at("18:01:00", "{i}", "rider{i}", reports_declines: true)
-    }
-
-    expect local_report("/totals", "analyst").body == before.body
-    for i in 0..10 { decline_at("18:02:00", "{i}", "7") }
-    expect local_report("/totals", "analyst").body == before.body
-  })
-}
-
 fn drive_at(time_of_day: Str, availability: Str, car: Str = "1", place: Place = downtown) {
   body =
     json.object().put("car", car).put("at", local(time_of_day)).put("availability", availability)
@@ -298,41 +283,6 @@ test "a request that an older release saved with no position stays where it is" 
   })
 }
 
-test "a district is withheld from analysts until it has ten different riders in the hour" {
-  with_server(() => {
-    for minute in [0, 5] { _ = drive("1", minute, "idle") }
-    nothing = report("analyst", "/totals").body
-    strand(9, "rider", 1)
-    strand(9, "next hour", 60)
-    strand(9, "far away", 1, airport)
-    _ = ask("red", "second trip", "rider0", 50)
-    expect report("planner", "/cells", 0, 60).int_at("cells.0.trips") == 10
-    expect report("analyst", "/totals").body == nothing
-
-    _ = ask("blue", "1", "tenth", 59, Place { ..downtown, lon: downtown.lon + 0.0078 })
-    _ = pick_up("blue", "1", 65)
-    totals = report("analyst", "/totals")
-    expect totals.int_at("districts.size") == 1
-    expect totals.text_at("districts.0.from") == at(0)
-      and totals.text_at("districts.0.to") == at(60)
-    expect outcomes(totals, "districts.0") == (1, 10, 0)
-    expect totals.json_at("districts.0.idle_car_minutes") == "5.0"
-    expect not totals.contains("rider") and not totals.contains("cell")
-  })
-}
-
-test "analysts get whole hours, two hours after they end" {
-  with_server(() => {
-    strand(10, "rider", 420)
-    expect report("analyst", "/totals", 420, 435).text_at("error") == "bad_period"
-    wait(59m)
-    expect report("analyst", "/totals").text_at("published_until") == at(420)
-    expect report("analyst", "/totals").int_at("districts.size") == 0
-    wait(1m)
-    expect report("analyst", "/totals").int_at("districts.size") == 1
-  })
-}
-
 // Has this many riders ask for a car and get no answer. Each one's id is also their request's.
 fn crowd_at(time_of_day: Str, riders: Int, name: Str, place: Place = downtown) {
   for i in 0..riders { ask_at(time_of_day, "{name}{i}", "{name}{i}", place) }
@@ -360,137 +310,6 @@ fn post_two_districts() {
   for i in 0..4 { end_at("18:10:00", "/pickups", "a{i}") }
   crowd_at("18:40:00", 12, "b", across_town)
   ask_at("18:45:00", "retry", "b0", across_town, app: "blue")
-}
-
-test "the city's line for an hour adds up its districts" {
-  with_server(() => {
-    post_two_districts()
-    totals = local_totals()
-    expect lines(totals, "districts") == ["18:00 10/10/4/6/0/0.0", "18:00 13/12/0/12/0/0.0"]
-    expect totals.json_at("city")
-      == `[{"from":"2026-12-01T10:00:00.000Z","to":"2026-12-01T11:00:00.000Z","requests":23,`
-        + `"trips":22,"served":4,"abandoned":18,"open":0,"idle_car_minutes":0.0,`
-        + `"districts_counted":2}]`
-  })
-}
-
-test "a late pickup corrects the city's line, and declines and a restart leave it alone" {
-  with_server(() => {
-    post_two_districts()
-    end_at("18:50:00", "/pickups", "retry", app: "blue")
-    before = local_totals()
-    expect lines(before, "city") == ["18:00 23/22/5/17/0/0.0"]
-    for i in 1..12 { decline_at("18:41:00", "b{i}", "7") }
-    expect local_totals().json_at("city") == before.json_at("city")
-    start([])
-    expect local_totals().json_at("city") == before.json_at("city")
-  })
-}
-
-test "the city has a line for each hour of the period in which trips began, earliest first" {
-  with_server(() => {
-    crowd_at("21:30:00", 12, "late", across_town)
-    crowd_at("18:59:59", 10, "early")
-    for i in 0..10 { ask_at("19:10:00", "retry{i}", "early{i}") }
-    crowd_at("19:00:00", 11, "on the hour")
-    expect lines(local_totals(), "city")
-      == ["18:00 20/10/0/10/0/0.0", "19:00 11/11/0/11/0/0.0", "21:00 12/12/0/12/0/0.0"]
-    expect lines(totals_between(local("19:00:00"), local("21:00:00")), "city")
-      == ["19:00 11/11/0/11/0/0.0"]
-    expect totals_between("2026-11-30T00:00:00+08:00", local("00:00:00")).json_at("city") == "[]"
-  })
-}
-
-test "the city's idle time is added up before it's rounded down" {
-  with_server(() => {
-    for (name, place) in [("a", downtown), ("b", across_town)] {
-      crowd_at("18:01:00", 10, name, place)
-      drive_at("18:00:00", "idle", name, place)
-      drive_at("18:01:03", "busy", name, place)
-    }
-
-    totals = local_totals()
-    expect lines(totals, "districts") == ["18:00 10/10/0/10/0/1.0", "18:00 10/10/0/10/0/1.0"]
-    expect lines(totals, "city") == ["18:00 20/20/0/20/0/2.1"]
-  })
-}
-
-test "idle time that crosses the hour is split between the city's lines" {
-  with_server(() => {
-    crowd_at("18:01:00", 10, "first")
-    crowd_at("19:01:00", 10, "second")
-    drive_at("18:58:00", "idle")
-    drive_at("19:03:00", "busy")
-    expect lines(local_totals(), "city") == ["18:00 10/10/0/10/0/2.0", "19:00 10/10/0/10/0/3.0"]
-  })
-}
-
-test "the city has no line for an hour until it's published" {
-  with_server(() => {
-    for i in 0..10 { _ = ask("red", "recent{i}", "recent{i}", 540 - 90) }
-    for i in 0..11 { _ = ask("red", "earlier{i}", "earlier{i}", 540 - 240) }
-    expect lines(report("analyst", "/totals"), "city") == ["13:00 11/11/0/11/0/0.0"]
-    wait(1h)
-    expect lines(report("analyst", "/totals"), "city")
-      == ["13:00 11/11/0/11/0/0.0", "15:00 10/10/0/10/0/0.0"]
-  })
-}
-
-test "planners get the same city as analysts, and apps, fleets and broken hours get none" {
-  with_server(() => {
-    post_two_districts()
-    expect local_report("/totals", "planner").body == local_totals().body
-    for name in ["red", "taxis"] { expect local_report("/totals", name).status() == 403 }
-    refusal = totals_between(local("18:15:00"), local("19:15:00"))
-    expect refusal.status() == 400 and refusal.text_at("error") == "bad_period"
-  })
-}
-
-test "the city's lines leave out withheld districts, so subtracting shows nothing of them" {
-  with_server(() => {
-    crowd_at("18:01:00", 10, "a")
-    before = local_totals()
-    expect lines(before, "city") == ["18:00 10/10/0/10/0/0.0"]
-
-    drive_at("18:00:00", "idle", place: across_town)
-    drive_at("18:04:00", "busy", place: across_town)
-    expect local_totals().body == before.body
-    for riders in [1, 9] {
-      crowd_at("18:01:00", riders, "b", across_town)
-      crowd_at("20:01:00", riders, "alone in their hour")
-      expect local_report("/totals", "planner").body == before.body
-      expect local_totals().body == before.body
-    }
-
-    crowd_at("18:01:00", 10, "b", across_town)
-    expect lines(local_totals(), "city") == ["18:00 20/20/0/20/0/4.0"]
-  })
-}
-
-test "a line of the city says how many districts it adds up, and nothing of the withheld ones" {
-  with_server(() => {
-    crowd_at("18:01:00", 10, "a")
-    for i in 0..10 { end_at("18:05:00", "/pickups", "a{i}") }
-    alone = local_totals()
-    crowd_at("18:01:00", 9, "b", across_town)
-    expect local_totals().body == alone.body
-    expect lines(alone, "city") == ["18:00 10/10/10/0/0/0.0"]
-    expect alone.int_at("city.0.districts_counted") == 1
-
-    crowd_at("18:01:00", 10, "b", across_town)
-    expect lines(local_totals(), "city") == ["18:00 20/20/10/10/0/0.0"]
-    expect local_totals().int_at("city.0.districts_counted") == 2
-  })
-}
-
-test "a trip that's still open in a published hour is open in the city's line until it closes" {
-  with_server(() => {
-    strand(9, "rider", 360)
-    for minute in 360..=510 by 50 { _ = ask("red", "{minute}", "ann", minute) }
-    expect lines(report("analyst", "/totals"), "city") == ["14:00 13/10/0/9/1/0.0"]
-    wait(30m)
-    expect lines(report("analyst", "/totals"), "city") == ["14:00 13/10/0/10/0/0.0"]
-  })
 }
 
 test "trips and idle time that an older release saved count in the city's lines" {

@@ -200,3 +200,14 @@ pub fn only_area_at(time_of_day: Str, on: Str = "2026-12-01") -> Area {
     declining_cars: day.int_at("areas.0.declining_cars"),
   }
 }
+
+// Each line of `districts` or `city`, as its hour in Singapore and its six totals.
+pub fn lines(reply: Reply, list: Str) -> List<Text> {
+  names = ["requests", "trips", "served", "abandoned", "open", "idle_car_minutes"]
+  List.filled_by(reply.int_at("{list}.size"), i => {
+    from = parsed(reply.text_at("{list}.{i}.from"))
+    expect reply.text_at("{list}.{i}.to") == time.format(from + 1h)
+    figures = names.map(name => reply.json_at("{list}.{i}.{name}")).join("/")
+    "{time.format(from + 8h)[11..16]} {figures}"
+  })
+}
