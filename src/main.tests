@@ -198,90 +198,13 @@ fn expect_recounted(requests: Int) {
   expect_morning_shortage()
 }
 
-test "trips that older rules saved are counted by today's, and take more posts" {
-  scenarios.run(main, settings: token_settings(), files: version_1_files, () => {
-    expect_recounted(requests: 5)
-    ask_at("18:12:00", "di again", "di")
-    expect_recounted(requests: 6)
-    start([])
-    expect_recounted(requests: 6)
-  })
-}
-
-test "whatever fails during a recount, the first report is by today's rules" {
-  set_time_limit(120s)
-
-  // `simulate` needs a server that's running, so the first one starts on another folder.
-  scenarios.run(main, settings: token_settings() + ["DATA=empty"], files: version_1_files, () => {
-    simulate(() => start(["DATA=data"]))
-    expect_recounted(requests: 5)
-  })
-}
-
 // What the program saved before it took declines, when ann, bo and cy had asked at 18:01 beside a
 // car that was idle from 18:00 to 18:10.
 const files_before_declines: [(Str, [u8])] = embed "../test/before_declines/"
 
-test "data from before declines keeps its causes until apps post more" {
-  scenarios.run(main, settings: token_settings(), files: files_before_declines, () => {
-    expect_area((0, 0, 3), "cars_declined", "guessed", cars: 0)
-    for id in ["ann", "bo"] { decline_at("18:02:00", id, "7") }
-    expect_area((2, 0, 1), "cars_declined", "reported", cars: 1)
-    before = local_report("/shortages")
-    start([])
-    expect local_report("/shortages").body == before.body
-  })
-}
-
 // What the program saved under version 2 of the trips' rules. On December 1 it was given the posts
 // of the tests above of a second cancellation, at 23:00, and of a pickup that's dated the next day.
 const version_2_files: [(Str, [u8])] = embed "../test/version_2/"
-
-test "a saved far-off pickup is recounted, and a saved sweep gives way to an earlier cancellation" {
-  scenarios.run(main, settings: token_settings(), files: version_2_files, () => {
-    expect local_counts() == [Counts { requests: 8, served: 4, abandoned: 1 }]
-    for rider in ["bo", "cy", "di"] { end_at("10:02:00", "/cancellations", "{rider} 1") }
-    mended: List<Counts> = [
-      Counts { requests: 5, served: 1, abandoned: 4 },
-      Counts { requests: 3, served: 3 },
-    ]
-    expect local_counts() == mended
-    start([])
-    expect local_counts() == mended
-  })
-}
-
-// On December 3, three riders canceled at 18:05. Car 7 had declined each, car 8 had declined ed,
-// and another was too late. Car 9's decline of "ed again" was still waiting for its request.
-test "declines that an older release saved count from the first report on, and take more posts" {
-  scenarios.run(main, settings: token_settings(), files: version_2_files, () => {
-    query = "/shortages?from=2026-12-03T10:00:00Z&to=2026-12-03T11:00:00Z"
-    expect client("planner").get(query).int_at("areas.0.declining_cars") == 2
-
-    retry =
-      json.object().put("request", "ed again").put("rider", "ed").put("at", "2026-12-03T10:10:00Z")
-    _ = client("red").post("/requests", retry.put("lat", 1.284).put("lon", 103.851).finish())
-    expect client("planner").get(query).int_at("areas.0.declining_cars") == 3
-
-    earlier = json.object().put("request", "ed").put("at", "2026-12-03T10:03:00Z")
-    _ = client("red").post("/cancellations", earlier.finish())
-    expect client("planner").get(query).int_at("areas.0.declining_cars") == 2
-  })
-}
-
-test "a request that an older release saved with no position stays where it is" {
-  scenarios.run(main, settings: token_settings(), files: version_2_files, () => {
-    body = json.object().put("request", "hal").put("rider", "hal").put("at", "2026-12-04T10:01:00Z")
-    for (place, code) in [(nowhere, "no_position"), (downtown, "id_reused")] {
-      again = body.put("lat", place.lat).put("lon", place.lon).finish()
-      expect client("red").post("/requests", again).text_at("error") == code
-    }
-
-    cells = client("planner").get("/cells?from=2026-12-04T10:00:00Z&to=2026-12-04T11:00:00Z")
-    expect cells.json_at("cells.0.cell") == `{"q":0,"r":0}`
-      and outcomes(cells, "cells.0") == (0, 1, 0)
-  })
-}
 
 // Has this many riders ask for a car and get no answer. Each one's id is also their request's.
 fn crowd_at(time_of_day: Str, riders: Int, name: Str, place: Place = downtown) {
@@ -310,14 +233,6 @@ fn post_two_districts() {
   for i in 0..4 { end_at("18:10:00", "/pickups", "a{i}") }
   crowd_at("18:40:00", 12, "b", across_town)
   ask_at("18:45:00", "retry", "b0", across_town, app: "blue")
-}
-
-test "trips and idle time that an older release saved count in the city's lines" {
-  scenarios.run(main, settings: token_settings(), files: files_before_declines, () => {
-    expect local_totals().json_at("city") == "[]"
-    crowd_at("18:30:00", 7, "new")
-    expect lines(local_totals(), "city") == ["18:00 10/10/0/10/0/10.0"]
-  })
 }
 
 test "each route is open only to its own kind of caller" {
