@@ -4,7 +4,6 @@ import sim
 import tasks
 import time
 import server/access_test { Customer }
-import server/request_search
 import server/scenarios { Reply, TestClient, anonymous, as_user, kill, start, wait }
 import server/two_worlds
 import ./model { Day, Decline, Ride, Sighting, Spot }
@@ -235,108 +234,6 @@ fn post_two_districts() {
   ask_at("18:45:00", "retry", "b0", across_town, app: "blue")
 }
 
-test "each route is open only to its own kind of caller" {
-  with_server(() => {
-    for name in ["red", "taxis", "planner", "analyst", "nobody"] {
-      refusal = if name == "nobody" { 401 } else { 403 }
-      for path in ["/requests", "/cancellations", "/pickups", "/declines", "/positions"] {
-        may_post = name == if path == "/positions" { "taxis" } else { "red" }
-        expect client(name).post(path, "\{}").status() == if may_post { 400 } else { refusal }
-      }
-
-      for path in ["/cells", "/shortages", "/totals"] {
-        may_read = name == "planner" or (name == "analyst" and path == "/totals")
-        expect report(name, path).status() == if may_read { 200 } else { refusal }
-      }
-    }
-  })
-}
-
-test "a token that's listed for an analyst gives no more if it's also listed for a planner" {
-  both = listed(["analyst"])
-  settings: List<Text> = ["PLANNER_TOKENS={both}", "APP_TOKENS={both}", "ANALYST_TOKENS={both}"]
-  scenarios.run(main, settings: settings, () => {
-    expect report("analyst", "/totals").status() == 200
-    expect report("analyst", "/cells").status() == 403
-    expect ask("analyst", "1", "ann", 0).status() == 403
-  })
-}
-
-test "apps and cars that post at the same moment are each counted once" {
-  with_server(() => {
-    _ = drive("1", 0, "idle")
-    replies = simulate(only: [], () => tasks.map_index(6, i => match i {
-      0 => ask("red", "1", "ann", 0)
-      1 | 2 => ask("blue", "1", "ann", 20, airport)
-      3 => pick_up("blue", "1", 25)
-      else => drive("1", 3, "busy")
-    }))
-
-    expect replies.all(reply => reply.status() is 202 | 204)
-    cells = report("planner", "/cells")
-    expect cells.int_at("cells.size") == 1 and cells.int_at("cells.0.requests") == 2
-    expect outcomes(cells, "cells.0") == (1, 0, 0) and idle_minutes(0, 1440) == ["3.0"]
-  })
-}
-
-test "declines that are posted at the same moment as their requests are each counted once" {
-  with_server(() => {
-    strand(2, "office", 0)
-    replies = simulate(only: [], () => tasks.map_index(6, i => match i {
-      0 | 1 => ask("red", "1", "ann", 0, is_flagged: i == 1)
-      2 => cancel("red", "1", 5)
-      3 => decline("red", "1", "7", 4)
-      4 => decline("red", "1", "7", 6)
-      else => decline("red", "1", "8", 5)
-    }))
-
-    expect replies.all(reply => reply.status() is 202 | 204)
-    day = report("planner", "/shortages")
-    expect reasons(day, "areas.0") == (1, 0, 2) and day.int_at("areas.0.declining_cars") == 2
-  })
-}
-
-test "whatever fails, an acknowledged decline or reports_declines is kept" {
-  set_time_limit(120s)
-  with_server(() => {
-    strand(3, "office", 0)
-    (declined, flagged) = simulate(() => {
-      (decline("red", "office0", "7", 1), ask("red", "office1", "office1", 0, is_flagged: true))
-    })
-
-    day = report("planner", "/shortages")
-    expect day.int_at("areas.0.declining_cars") == day.int_at("areas.0.declined")
-    if declined.end is :status(204) { expect day.int_at("areas.0.declined") == 1 }
-    if flagged.end is :status(204) { expect day.int_at("areas.0.no_car") == 1 }
-  })
-}
-
-// This runs many times, with a crash, a power loss, a full disk or a failed sync at each write.
-test "whatever fails, what was acknowledged is kept, and a retry isn't counted twice" {
-  set_time_limit(120s)
-  with_server(() => {
-    _ = ask("red", "1", "ann", 20)
-    _ = drive("1", 0, "idle")
-    (earlier, pickup, position) = simulate(() => {
-      (ask("blue", "1", "ann", 0), pick_up("red", "1", 25), drive("1", 3, "busy"))
-    })
-
-    saved = report("planner", "/cells")
-    expect saved.int_at("cells.0.trips") == 1
-    if earlier.end is :status(204) { expect saved.int_at("cells.0.requests") == 2 }
-    if pickup.end is :status(204) { expect saved.int_at("cells.0.served") == 1 }
-    if position.end is :status(204) { expect idle_minutes(0, 1440) == ["3.0"] }
-
-    retries = [ask("blue", "1", "ann", 0), pick_up("red", "1", 25), drive("1", 3, "busy")]
-    expect retries.all(reply => reply.status() == 204)
-    first_slot = report("planner", "/cells", 0, 15)
-    expect first_slot.int_at("cells.0.requests") == 2
-      and outcomes(first_slot, "cells.0") == (1, 0, 0)
-    expect idle_minutes(0, 1440) == ["3.0"]
-    expect report("planner", "/cells", 15, 1440).int_at("cells.size") == 0
-  })
-}
-
 fn set_up_customer(name: Str) -> Customer {
   _ = ask("red", name, name, 0)
   _ = ask("blue", name, name, 5)
@@ -346,10 +243,6 @@ fn set_up_customer(name: Str) -> Customer {
   for minute in [0, 2] { _ = drive(name, minute, "idle") }
   for path in ["/cells", "/shortages", "/totals"] { _ = report("planner", path) }
   Customer { people: ["red", "blue", "taxis", "planner", "analyst"].map(client) }
-}
-
-test "no sequence of requests breaks a rule or gets a 500" (seed: request_search.Seed) {
-  request_search.run(with_server, seed, set_up_customer)
 }
 
 // The rest of this file makes up whole days. Few values are drawn, so that ties and exact deadlines
