@@ -4,7 +4,7 @@ import json
 import time
 import server/scenarios { Reply, TestClient, as_user }
 import ../main
-import ../model { Spot }
+import ./model { Spot }
 
 pub fn token_of(name: Str) -> Text { "{name}-token-for-these-tests" }
 

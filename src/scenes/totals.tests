@@ -1,6 +1,6 @@
 // What analysts are told of the districts and the city, and what's withheld from them.
 import server/scenarios { start, wait }
-import ../model { Spot }
+import ./model { Spot }
 import ./helpers {
   Period, all_today, cells, decline, lines, local, local_day, minutes, pickup, position, post,
   post_crowd, refusal, report, request, strand, today, totals, with_server,
