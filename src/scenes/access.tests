@@ -1,6 +1,10 @@
 // Who may call which route.
 import server/scenarios
-import ./helpers { Post, post, report, request, today, tokens_for, with_server }
+import server/scenarios { anonymous, start }
+import ./helpers {
+  Counts, Post, cancellation, counts_by_cell, local, pickup, post, refusal, report, request, today,
+  token_of, tokens_for, with_server,
+}
 
 with scenarios
 
@@ -28,4 +32,23 @@ test "a token that's listed for an analyst gives no more if it's also listed for
     expect report("analyst", "/cells").status() == 403
     post(request("1", "ann", today(0)).from("analyst"), status: 403)
   })
+}
+
+test "an app's requests go with its name, and not with its token" {
+  with_server(() => {
+    post(request("1", "ann", local("18:00:00")))
+    start(["APP_TOKENS=red:{token_of("new")}"])
+    post(pickup("1", local("18:05:00")), status: 401)
+    expect refusal(request("1", "bo", local("18:00:00")).from("new").send()) == (409, "id_reused")
+    post(pickup("1", local("18:05:00")).from("new"))
+    expect counts_by_cell() == [Counts { requests: 1, served: 1 }]
+
+    start(["APP_TOKENS=green:{token_of("new")}"])
+    post(cancellation("1", local("18:02:00")).from("new"), status: 202)
+    expect counts_by_cell() == [Counts { requests: 1, served: 1 }]
+  })
+}
+
+test "anyone may ask whether the server is ready" {
+  with_server(() => { expect anonymous().get("/healthz").status() == 200 })
 }

@@ -1,8 +1,8 @@
 // How the positions of cars become idle time.
 import server/scenarios
 import ./helpers {
-  all_today, idle_minutes_by_cell, local, minutes, only_area_at, position, post, refusal, strand,
-  today, with_server,
+  Counts, all_today, counts_by_cell, idle_minutes_by_cell, local, minutes, only_area_at, position,
+  post, refusal, strand, today, with_server,
 }
 
 with scenarios
@@ -17,6 +17,17 @@ test "a car is idle where it last was until its next report, for five minutes at
     expect idle_minutes_by_cell(minutes(0, 15)) == ["2.0"]
     expect idle_minutes_by_cell(minutes(15, 30)) == ["1.0", "5.0"]
     expect idle_minutes_by_cell(all_today()) == ["3.0", "5.0"]
+  })
+}
+
+test "two fleets' cars with one id each count, and miss the time past five minutes" {
+  with_server(() => {
+    for at in ["18:00:00", "18:10:00", "18:20:00"] {
+      for fleet in ["taxis", "vans"] { post(position("7", "idle", local(at)).from(fleet)) }
+    }
+
+    expect idle_minutes_by_cell() == ["20.0"]
+    expect counts_by_cell() == [Counts { requests: 0 }]
   })
 }
 

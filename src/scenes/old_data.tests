@@ -1,8 +1,9 @@
-// Data that earlier releases saved, in the folders of test/.
-import server/scenarios { start }
+// Starting on saved data: that of earlier releases, which is in the folders of test/, and a backup.
+import server/scenarios { Checkpoint, main_host, send_sigterm, start }
 import ./helpers {
   Area, Counts, Period, Reasons, cancellation, cells, counts_by_cell, decline, lines, local,
-  only_area_at, post, post_crowd, refusal, request, shortages, totals, usual_callers, with_server,
+  only_area_at, pickup, post, post_crowd, refusal, request, shortages, totals, usual_callers,
+  with_server,
 }
 
 with scenarios
@@ -19,6 +20,7 @@ fn expect_recounted(requests: Int) {
 
 test "trips that older rules saved are counted by today's, and take more posts" {
   with_server(files: version_1, () => {
+    expect Checkpoint {}.was_logged("recounting")
     expect_recounted(requests: 5)
     post(request("di again", "di", local("18:12:00")))
     expect_recounted(requests: 6)
@@ -105,5 +107,48 @@ test "a request that an older release saved with no position stays where it is" 
     hour = Period { from: local("18:00:00", on), to: local("19:00:00", on) }
     expect cells(hour).json_at("cells.0.cell") == `{"q":0,"r":0}`
     expect counts_by_cell(hour) == [Counts { requests: 1, abandoned: 1 }]
+  })
+}
+
+fn post_three_declined() {
+  for rider in ["ann", "bo", "cy"] {
+    post(request(rider, rider, local("18:01:00")))
+    post(decline(rider, "7", local("18:02:00")))
+  }
+}
+
+fn expect_three_declined_until_a_pickup() {
+  expect only_area_at("18:00:00")
+    == Area(Reasons { declined: 3 }, "cars_declined", "reported", cars: 1)
+  post(pickup("ann", local("18:05:00")))
+  expect counts_by_cell() == [Counts { requests: 3, served: 1, abandoned: 2 }]
+  expect shortages().int_at("areas.size") == 0
+}
+
+// Saved under version 4 of the trips' rules, from the posts of `post_three_declined`.
+const version_4: [(Str, [u8])] = embed "../../test/version_4/"
+
+test "data that was saved under today's rules opens with no recount" {
+  with_server(files: version_4, () => {
+    expect not Checkpoint {}.was_logged("recounting")
+    expect_three_declined_until_a_pickup()
+  })
+}
+
+test "a copy of a stopped server's data folder is a backup" {
+  with_server(() => {
+    post_three_declined()
+    before = (cells().body, shortages().body)
+    send_sigterm()
+    main_host().edit_disk(disk => {
+      for path in disk.files.keys() {
+        name = path.strip_prefix("data/") else continue
+        disk.files["copy/{name}"] = copy disk.files[path]
+      }
+    })
+
+    start(["DATA=copy"])
+    expect (cells().body, shortages().body) == before
+    expect_three_declined_until_a_pickup()
   })
 }

@@ -1,5 +1,5 @@
 // Which of an app's posts are taken, and which are refused.
-import server/scenarios { anonymous, kill, start }
+import server/scenarios { Reply, anonymous, kill, start }
 import ./helpers {
   Counts, Post, all_today, cancellation, cells, client, counts_by_cell, decline, local, pickup,
   position, post, refusal, request, today, token_of, with_server,
@@ -20,6 +20,17 @@ test "a request may be sent again, but its id can't be reused, even after a cras
   })
 }
 
+test "a request is the same anywhere in its cell, and another in the next cell" {
+  with_server(() => {
+    ann = request("1", "ann", local("18:00:00"))
+    post(ann)
+    post(ann.at_coordinates("1.2841", "103.8511"))
+    expect refusal(ann.at_coordinates("1.284", "103.8588").send()) == (409, "id_reused")
+    expect cells().json_at("cells.0.cell") == `{"q":13239,"r":190}`
+    expect counts_by_cell() == [Counts { requests: 1, abandoned: 1 }]
+  })
+}
+
 test "a request needs a token, a rider, a real place and a time that has come" {
   with_server(() => {
     expect anonymous().post("/requests", "\{}").status() == 401
@@ -28,6 +39,22 @@ test "a request needs a token, a rider, a real place and a time that has come" {
     post(request("1", "ann", today(0)).at_coordinates("103.8", "1.3"), status: 400)
     expect refusal(request("1", "ann", today(543)).send()) == (400, "in_future")
     post(request("1", "ann", today(542)))
+  })
+}
+
+fn send_padded(it: Post, bytes: Int) -> Reply {
+  client(it.caller).post(it.path, it.body().pad_end(bytes))
+}
+
+test "nothing is saved of a request with an unknown field, too many bytes or no position" {
+  with_server(() => {
+    ann = request("1", "ann", local("18:00:00"))
+    expect refusal(ann.with_json("fare", "12").send()) == (400, "unknown_name")
+    expect refusal(send_padded(ann, 65_537)) == (413, "too_large")
+    far_ahead = request("1", "ann", local("18:00:00", on: "2999-12-01"))
+    expect refusal(far_ahead.at_coordinates("0", "0").send()) == (400, "no_position")
+    expect counts_by_cell().is_empty()
+    expect send_padded(ann, 65_536).status() == 204
   })
 }
 

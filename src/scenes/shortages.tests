@@ -2,7 +2,7 @@
 import server/scenarios
 import ./helpers {
   Area, Counts, Reasons, all_today, cells, client, counts, decline, local, minutes, only_area_at,
-  position, post, refusal, request, shortages, strand, today, with_server,
+  position, post, reasons, refusal, request, shortages, strand, today, with_server,
 }
 
 with scenarios
@@ -90,5 +90,31 @@ test "an area's cause and its basis follow each piece of news" {
     post(decline("6", "9", local("18:03:00")))
     expect only_area_at("18:00:00")
       == Area(Reasons { declined: 3, no_car: 3 }, "cars_declined", "reported", cars: 3)
+  })
+}
+
+test "two areas that one rider joins have one cause, and their cells still show the difference" {
+  with_server(() => {
+    at = local("18:01:00")
+    for i in 0..4 {
+      post(request("west{i}", "west{i}", at).reporting_declines())
+      post(request("east{i}", "east{i}", at, :gardens).reporting_declines())
+      post(decline("east{i}", "7", local("18:02:00")))
+    }
+
+    apart = shortages()
+    expect apart.int_at("areas.size") == 2
+    expect apart.json_at("areas.0.cells.0.cell") == `{"q":13239,"r":190}`
+    expect apart.text_at("areas.0.cause") == "lacking_cars"
+    expect apart.text_at("areas.1.cause") == "cars_declined"
+
+    post(request("between", "between", at, :marina).reporting_declines())
+    joined = shortages()
+    expect joined.int_at("areas.size") == 1 and joined.int_at("areas.0.cells.size") == 3
+    expect joined.text_at("areas.0.cause") == "lacking_cars"
+    expect joined.text_at("areas.0.basis") == "reported"
+    expect joined.int_at("areas.0.declining_cars") == 1
+    expect List.filled_by(3, i => reasons(joined, "areas.0.cells.{i}"))
+      == [Reasons { no_car: 4 }, Reasons { no_car: 1 }, Reasons { declined: 4 }]
   })
 }

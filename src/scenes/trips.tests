@@ -25,6 +25,18 @@ test "six requests on two apps are one trip, at the place and time of the first"
   })
 }
 
+test "of requests at the same instant, the first is by app's name and then by id, as text" {
+  (first_app, first_id, second_id) = each(("blue", "2", "1"), ("red", "10", "9"))
+  is_posted_first = each(false, true)
+  with_server(() => {
+    first = request(first_id, "ann", local("18:00:00"), :across_town).from(first_app)
+    second = request(second_id, "ann", local("18:00:00"))
+    for it in if is_posted_first { [first, second] } else { [second, first] } { post(it) }
+    expect cells().json_at("cells.0.cell") == `{"q":13251,"r":200}`
+    expect counts_by_cell() == [Counts { requests: 2, abandoned: 1 }]
+  })
+}
+
 test "a trip is open, then abandoned, and then served when its pickup is posted late" {
   with_server(() => {
     post(request("1", "ann", today(525)))
