@@ -1,6 +1,7 @@
 // What an app has said about one of its requests. The request, its cancellation, its pickup and its
 // declines may arrive in any order, and any number of times.
 import ./grid { Cell }
+import ./trips { Attempt }
 
 // The rider's exact position isn't kept.
 pub data RideRequest { rider: Text, at: Moment, cell: Cell }
@@ -15,6 +16,19 @@ pub data Booking {
 
   // Whether the app has ever said that it posts every decline of this request.
   reports_declines: Bool = false,
+}
+
+// What `trips.fold` needs of a booking whose request has arrived.
+pub fn Booking.attempt(self) -> Attempt {
+  request = @request else panic("only a booking with a request has a rider")
+  Attempt {
+    at: request.at,
+    cell: request.cell,
+    canceled_at: @canceled_at,
+    picked_up_at: @picked_up_at,
+    declined_at: @declined_at,
+    reports_declines: @reports_declines,
+  }
 }
 
 pub type Event =

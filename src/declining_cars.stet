@@ -2,7 +2,6 @@
 // request. Their ids don't leave this module.
 import ./bookings { Booking }
 import ./grid { Cell }
-import ./rides
 import ./rows { TripRow }
 import ./state { BookingKey, Decliners, DeclinersKey, State }
 import ./trips { Trip }
@@ -14,7 +13,7 @@ const max_listed = 32
 // Adds a car to a request's list, if its decline counts.
 pub fn add(edit state: State, key: BookingKey, booking: Booking, car: Str, at: Moment) {
   request = booking.request else return
-  if not rides.attempt_of(booking).counts_decline(at) { return }
+  if not booking.attempt().counts_decline(at) { return }
 
   filed_under: DeclinersKey = (request.rider, request.at, key.0, key.1)
   :few(cars) = (state.decliners.get(filed_under) else Decliners.few([])) else return
@@ -33,7 +32,7 @@ pub fn relist(edit state: State, key: BookingKey, booking: Booking) {
   request = booking.request else return
   if booking.declined_at is none { return }
 
-  attempt = rides.attempt_of(booking)
+  attempt = booking.attempt()
   declines = state.declines.all().under(key).limit(max_listed + 1).to_list()
   prove every row in declines {
     (row.0.0, row.0.1) == key and state.declines.row(row.0) == row.1
@@ -97,7 +96,8 @@ pub fn count(state: State, declined: [TripRow]) -> Int {
 }
 
 fn add_unlisted(edit cars: Set<(Text, Text)>, state: State, key: BookingKey) {
-  attempt = rides.attempt_of(state.bookings.get(key) else panic("a list has a booking"))
+  booking = state.bookings.get(key) else panic("a list has a booking")
+  attempt = booking.attempt()
   if not attempt.has_decline() { return }
 
   for decline in state.declines.all().under(key) {

@@ -1,4 +1,5 @@
 import ./bookings { Event, RideRequest }
+import ./rides
 
 fn second(n: Int) -> Moment { Moment.epoch() + n * 1s }
 

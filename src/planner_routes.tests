@@ -41,7 +41,7 @@ fn cars_that_declined(state: State, slot: Moment) -> Int {
   var cars = Set<(Text, Text)>()
   for ((app, id, car), declined_at) in state.declines.all().to_list() {
     booking = state.bookings.get((app, id)) else panic("it was posted")
-    attempt = rides.attempt_of(booking)
+    attempt = booking.attempt()
     is_in_area = rows.trips_between(state, slot, slot + 15m).any((((_, rider), trip)) => {
       booking.request?.rider == rider and trip.started_at <= attempt.at <= trip.closes_at
     })

@@ -113,7 +113,7 @@ fn affected_by(state: State, changed: RideRequest) -> Stretch {
 
   since = stored.first()?.started_at else changed.at
   for row in state.bookings.all_by(it => it.rider).under(rider).from((rider, since)) {
-    attempt = attempt_of(row.value())
+    attempt = row.value().attempt()
     is_in_last_trip = stored.last() is some(last) and attempt.at <= last.closes_at
     if not is_in_last_trip and state.trips.get((attempt.at, rider)) is some(next) {
       if refolded is some(trip) and attempt.at > trip.closes_at { break }
@@ -136,17 +136,5 @@ fn trip_at(state: State, rider: Str, time: Moment) -> Trip? {
   match earlier.reversed().limit(1).values() {
     [trip] if time <= trip.closes_at => trip
     else => none
-  }
-}
-
-pub fn attempt_of(booking: Booking) -> Attempt {
-  request = booking.request else panic("only a booking with a request has a rider")
-  Attempt {
-    at: request.at,
-    cell: request.cell,
-    canceled_at: booking.canceled_at,
-    picked_up_at: booking.picked_up_at,
-    declined_at: booking.declined_at,
-    reports_declines: booking.reports_declines,
   }
 }

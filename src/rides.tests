@@ -53,7 +53,7 @@ fn with_history(history: [Booking]) -> State {
   var state = State {}
   for i, booking in history { state.bookings.put(("red", "earlier {i}"), booking) }
   if history.first()?.request is some(first) {
-    for trip in trips.fold(history.map(attempt_of)) {
+    for trip in trips.fold(history.map(it => it.attempt())) {
       state.trips.put((trip.started_at, first.rider), trip)
     }
   }
@@ -155,7 +155,7 @@ test "in whatever order events arrive, the trips are the fold of each whole hist
       history = state.bookings.all().values().filter(booking => booking.request?.rider == rider)
       stored = state.trips.all().to_list().filter((((_, whose), _)) => whose == rider)
       expect stored.map(((_, trip)) => trip)
-        == trips.fold(history.map(attempt_of).sorted_by(a => a.at))
+        == trips.fold(history.map(it => it.attempt()).sorted_by(a => a.at))
     }
   }
 }
@@ -205,5 +205,6 @@ test "however often a rider has retried, all that they do next is counted" (
     }
   }
 
-  expect state.trips.all().values() == trips.fold(sent.map(attempt_of).sorted_by(it => it.at))
+  expect state.trips.all().values()
+    == trips.fold(sent.map(it => it.attempt()).sorted_by(it => it.at))
 }
