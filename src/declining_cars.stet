@@ -1,17 +1,37 @@
-// Counts the different cars that declined an area's trips, from a list that it keeps for each
-// request. Their ids don't leave this module.
-import ./bookings { Booking }
+// Saves the declines that apps post, keeps a list of each request's declining cars, and counts
+// those of an area. The cars' ids don't leave this module.
+import ./bookings { Booking, Event }
 import ./grid { Cell }
 import ./rows { TripRow }
-import ./state { BookingKey, Decliners, DeclinersKey, State }
+import ./state { BookingKey, DeclineKey, Decliners, DeclinersKey, State }
 import ./trips { Trip }
 
 // Each decline writes its request's list again, so a list has to be short. Past this many cars,
 // looking up the request's declines adds little to the cost of reading them.
 const max_listed = 32
 
+// Call this for each event, once the request's booking has gone from `known` to `booking`.
+pub fn record(edit state: State, key: BookingKey, event: Event, known: Booking, booking: Booking) {
+  proved require state.bookings.row(key) == booking
+
+  if event is :declined(car, at) {
+    keep_earliest(edit state, (key.0, key.1, car), at)
+    add(edit state, key, booking, car, at)
+  }
+
+  // These two decide which declines count.
+  if booking.request != known.request or booking.canceled_at != known.canceled_at {
+    relist(edit state, key, booking)
+  }
+}
+
+fn keep_earliest(edit state: State, key: DeclineKey, at: Moment) {
+  if state.declines.get(key) is some(known) and known <= at { return }
+  state.declines.put(key, at)
+}
+
 // Adds a car to a request's list, if its decline counts.
-pub fn add(edit state: State, key: BookingKey, booking: Booking, car: Str, at: Moment) {
+fn add(edit state: State, key: BookingKey, booking: Booking, car: Str, at: Moment) {
   request = booking.request else return
   if not booking.attempt().counts_decline(at) { return }
 
@@ -23,7 +43,7 @@ pub fn add(edit state: State, key: BookingKey, booking: Booking, car: Str, at: M
 
 // Makes a request's list from its saved declines. They may have come before it, or be too late now
 // that it's canceled.
-pub fn relist(edit state: State, key: BookingKey, booking: Booking) {
+fn relist(edit state: State, key: BookingKey, booking: Booking) {
   proved require state.bookings.row(key) == booking
 
   claim booking.declined_at is none or state.lists_right_cars(key)

@@ -42,7 +42,7 @@ fn advance(edit state: State, requests: Int) {
     recount.after = key
     trip = state.trips.get(key) else continue  // An earlier trip has taken its requests.
     first = RideRequest { rider: key.1, at: key.0, cell: trip.cell }
-    for refolded in rides.refold_from(edit state, first) {
+    for refolded in rides.refold_around(edit state, first) {
       invariant state.spoils_no_list_of(old state)
 
       declining_cars.relist_trip(edit state, first.rider, refolded)

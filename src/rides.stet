@@ -41,49 +41,38 @@ pub fn record(edit state: State, key: BookingKey, event: Event) -> Booking {
 
   // Nor is a new request, unless its trip has had more cars than a person could take.
   claim if fails and (old state).bookings.row(key)?.request is none {
-    last refold returned trip and trip.pickups > 100
+    last refold_around returned folded
+      and event is :requested(request, _)
+      and trip_of(request, folded).pickups > 100
   }
 
   known = state.bookings.get(key) else Booking {}
   booking = known.with_event(event) else fail Refusal.id_reused
-  if booking != known { state.bookings.put(key, booking) }
-  if event is :declined(car, at) {
-    keep_earliest(edit state, (key.0, key.1, car), at)
-    declining_cars.add(edit state, key, booking, car, at)
-  } else if booking != known {
-    declining_cars.relist(edit state, key, booking)
+  if booking != known {
+    save(edit state, key, booking, is_new: known.request is none)
   }
 
-  prove state.spoils_no_list_of(old state)
-  if booking == known { return booking }
-
-  request = booking.request else return booking
-  trip = refold(edit state, request)
-  if known.request is none and is_too_long(trip) { fail Refusal.trip_too_long }
+  declining_cars.record(edit state, key, event, known, booking)
   booking
 }
 
-fn keep_earliest(edit state: State, key: DeclineKey, at: Moment) {
-  if state.declines.get(key) is some(known) and known <= at { return }
-  state.declines.put(key, at)
+// Saves a booking that has changed, along with its rider's trips if its request has arrived.
+fn save(edit state: State, key: BookingKey, booking: Booking, is_new: Bool) {
+  state.bookings.put(key, booking)
+  request = booking.request else return
+  folded = refold_around(edit state, request)
+  if is_new and is_too_long(trip_of(request, folded)) { fail Refusal.trip_too_long }
 }
 
-// Replaces the trips that news of this request can affect, and returns the one that it's in. Late
-// news can move a trip's start, join two trips or split one.
-fn refold(edit state: State, changed: RideRequest) -> Trip {
-  folded = replace_trips(edit state, changed.rider, affected_by(state, changed))
-  folded.last_where(trip => trip.started_at <= changed.at) else panic("each request is in a trip")
+fn trip_of(request: RideRequest, folded: [Trip]) -> Trip {
+  folded.last_where(trip => trip.started_at <= request.at) else panic("each request is in a trip")
 }
 
-// Folds the stored trip that starts with this request again, along with any that it then runs into.
-// Returns the trips that take their place.
-pub fn refold_from(edit state: State, first: RideRequest) -> List<Trip> {
-  replace_trips(edit state, first.rider, affected_by(state, first))
-}
-
-// Stores the fold of a stretch in place of its trips, and returns that.
-fn replace_trips(edit state: State, rider: Str, stretch: Stretch) -> List<Trip> {
-  Stretch { attempts, stored } = stretch
+// Replaces the stored trips that news of this request can affect, and returns those that take their
+// place. Late news can move a trip's start, join two trips or split one.
+pub fn refold_around(edit state: State, changed: RideRequest) -> List<Trip> {
+  rider = changed.rider
+  Stretch { attempts, stored } = affected_by(state, changed)
   folded = trips.fold(attempts)
 
   starts = Set.of(folded.map(trip => trip.started_at))
