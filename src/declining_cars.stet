@@ -1,14 +1,14 @@
-// Saves the declines that apps post, keeps a list of each request's declining cars, and counts
-// those of an area. The cars' ids don't leave this module.
+// Saves the declines that apps post, keeps each request's declining cars, which are those whose
+// declines count, and counts an area's. The cars' ids don't leave this module.
 import ./bookings { Booking, Event }
 import ./grid { Cell }
 import ./rows { TripRow }
-import ./state { BookingKey, DeclineKey, Decliners, DeclinersKey, State }
+import ./state { BookingKey, DeclineKey, DecliningCars, DecliningCarsKey, State }
 import ./trips { Trip }
 
-// Each decline writes its request's list again, so a list has to be short. Past this many cars,
+// Each decline writes its request's row again, so a row has to be short. Past this many cars,
 // looking up the request's declines adds little to the cost of reading them.
-const max_listed = 32
+const max_in_row = 32
 
 // Call this for each event, once the request's booking has gone from `known` to `booking`.
 pub fn record(edit state: State, key: BookingKey, event: Event, known: Booking, booking: Booking) {
@@ -21,7 +21,7 @@ pub fn record(edit state: State, key: BookingKey, event: Event, known: Booking, 
 
   // These two decide which declines count.
   if booking.request != known.request or booking.canceled_at != known.canceled_at {
-    relist(edit state, key, booking)
+    rebuild(edit state, key, booking)
   }
 }
 
@@ -30,35 +30,38 @@ fn keep_earliest(edit state: State, key: DeclineKey, at: Moment) {
   state.declines.put(key, at)
 }
 
-// Adds a car to a request's list, if its decline counts.
+// Adds a car to a request's declining cars, if its decline counts.
 fn add(edit state: State, key: BookingKey, booking: Booking, car: Str, at: Moment) {
   request = booking.request else return
   if not booking.attempt().counts_decline(at) { return }
 
-  filed_under: DeclinersKey = (request.rider, request.at, key.0, key.1)
-  :few(cars) = (state.decliners.get(filed_under) else Decliners.few([])) else return
+  filed_under: DecliningCarsKey = (request.rider, request.at, key.0, key.1)
+  :few(cars) = (state.declining_cars.get(filed_under) else DecliningCars.few([])) else return
   if cars.has(car) { return }
-  state.decliners.put(filed_under, if cars.size < max_listed { :few(cars + [car]) } else { :many })
+  state.declining_cars.put(
+    filed_under,
+    if cars.size < max_in_row { :few(cars + [car]) } else { :many },
+  )
 }
 
-// Makes a request's list from its saved declines. They may have come before it, or be too late now
-// that it's canceled.
-fn relist(edit state: State, key: BookingKey, booking: Booking) {
+// Finds a request's declining cars from its saved declines. Those may have come before it, or be
+// too late now that it's canceled.
+fn rebuild(edit state: State, key: BookingKey, booking: Booking) {
   proved require state.bookings.row(key) == booking
 
-  claim booking.declined_at is none or state.lists_right_cars(key)
-  claim state.spoils_no_list_of(old state)
+  claim booking.declined_at is none or state.has_right_declining_cars(key)
+  claim state.spoils_no_declining_cars_of(old state)
 
   request = booking.request else return
   if booking.declined_at is none { return }
 
   attempt = booking.attempt()
-  declines = state.declines.all().under(key).limit(max_listed + 1).to_list()
+  declines = state.declines.all().under(key).limit(max_in_row + 1).to_list()
   prove every row in declines {
     (row.0.0, row.0.1) == key and state.declines.row(row.0) == row.1
   }
 
-  prove if declines.size <= max_listed {
+  prove if declines.size <= max_in_row {
     every car: Text {
       if state.declines.row((key.0, key.1, car)) is some(at) {
         declines.has(((key.0, key.1, car), at))
@@ -66,24 +69,24 @@ fn relist(edit state: State, key: BookingKey, booking: Booking) {
     }
   }
 
-  decliners: Decliners = if declines.size > max_listed {
+  cars: DecliningCars = if declines.size > max_in_row {
     :many
   } else {
     :few(declines.filter(row => attempt.counts_decline(row.1)).map(row => row.0.2))
   }
 
-  state.decliners.put((request.rider, request.at, key.0, key.1), decliners)
+  state.declining_cars.put((request.rider, request.at, key.0, key.1), cars)
 }
 
 // Does that for each request of one of the rider's trips.
-pub fn relist_trip(edit state: State, rider: Str, trip: Trip) {
-  claim state.spoils_no_list_of(old state)
+pub fn rebuild_trip(edit state: State, rider: Str, trip: Trip) {
+  claim state.spoils_no_declining_cars_of(old state)
 
   during = state.bookings
     .all_by(it => it.rider)
     .from((rider, trip.started_at))
     .through((rider, trip.closes_at))
-  for (key, booking) in during.to_list() { relist(edit state, key, booking) }
+  for (key, booking) in during.to_list() { rebuild(edit state, key, booking) }
 }
 
 // The declined trips that started from `from`, up to but not including `to`, by their cells.
@@ -102,12 +105,13 @@ pub fn declined_trips(
 pub fn count(state: State, declined: [TripRow]) -> Int {
   var cars = Set<(Text, Text)>()
   for ((_, rider), trip) in declined {
-    during = state.decliners.all().from((rider, trip.started_at)).through((rider, trip.closes_at))
+    during =
+      state.declining_cars.all().from((rider, trip.started_at)).through((rider, trip.closes_at))
     for row in during {
       (_, _, app, id) = row.key()
       match row.value() {
-        :few(listed) => for car in listed { cars.add((app, car)) }
-        :many => add_unlisted(edit cars, state, (app, id))
+        :few(few) => for car in few { cars.add((app, car)) }
+        :many => add_from_declines(edit cars, state, (app, id))
       }
     }
   }
@@ -115,8 +119,8 @@ pub fn count(state: State, declined: [TripRow]) -> Int {
   cars.size
 }
 
-fn add_unlisted(edit cars: Set<(Text, Text)>, state: State, key: BookingKey) {
-  booking = state.bookings.get(key) else panic("a list has a booking")
+fn add_from_declines(edit cars: Set<(Text, Text)>, state: State, key: BookingKey) {
+  booking = state.bookings.get(key) else panic("declining cars have a booking")
   attempt = booking.attempt()
   if not attempt.has_decline() { return }
 

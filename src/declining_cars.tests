@@ -5,9 +5,9 @@ fn second(n: Int) -> Moment { Moment.epoch() + n * 1s }
 
 fn post(edit state: State, event: Event) { _ = rides.record(edit state, ("red", "1"), event) }
 
-test "the count is exact on both sides of the longest list, in any order of posts" {
-  cars = each(max_listed - 1, max_listed, max_listed + 1, max_listed + 2, 100)
-  canceled = each(0, 10, max_listed, 3_600)
+test "the count is exact on both sides of the most that fit in a row, in any order of posts" {
+  cars = each(max_in_row - 1, max_in_row, max_in_row + 1, max_in_row + 2, 100)
+  canceled = each(0, 10, max_in_row, 3_600)
   var state = State {}, unsent: List<Int> = [0, 1, 2, 3]
   while not unsent.is_empty() {
     match unsent.swap_remove(each(0..unsent.size)) {
@@ -22,7 +22,7 @@ test "the count is exact on both sides of the longest list, in any order of post
   }
 
   expect count(state, state.trips.all().to_list()) == min(cars, canceled)
-  expect state.decliners.all()
+  expect state.declining_cars.all()
     .values()
-    .all(it => not (it is :few(listed) and listed.size > max_listed))
+    .all(it => not (it is :few(few) and few.size > max_in_row))
 }

@@ -2,7 +2,7 @@
 // - Each kind of caller has a module of routes, and access.stet says who is which kind.
 // - state.stet has the stored tables and their rules, and rides.stet keeps the trips up to date.
 //   trip_rules.stet and idle_rules.stet have the longer rules, rows.stet reads for the reports, and
-//   declining_cars.stet keeps and counts the lists of cars that declined.
+//   declining_cars.stet saves the declines and counts their cars.
 // - recounts.stet brings the stored trips up to date at the start, if their rules have changed.
 // - trip_pieces.stet, trip_declines.stet, city_lines.stet and privacy.stet are proofs, which never
 //   run.

@@ -1,4 +1,4 @@
-// Folds the stored trips again, and lists their requests' declining cars, if they were saved under
+// Folds the stored trips again, and finds their requests' declining cars, if they were saved under
 // other rules than today's. That's done in ordinary changes, which pass `State.rules` as a post
 // does.
 import server/rules
@@ -36,16 +36,16 @@ fn advance(edit state: State, requests: Int) {
   var recount = finished, read = 0
   for key in keys {
     invariant state.has_new_trips_under_their_starts(old state)
-    invariant state.spoils_no_list_of(old state)
+    invariant state.spoils_no_declining_cars_of(old state)
 
     if read >= requests { break }
     recount.after = key
     trip = state.trips.get(key) else continue  // An earlier trip has taken its requests.
     first = RideRequest { rider: key.1, at: key.0, cell: trip.cell }
     for refolded in rides.refold_around(edit state, first) {
-      invariant state.spoils_no_list_of(old state)
+      invariant state.spoils_no_declining_cars_of(old state)
 
-      declining_cars.relist_trip(edit state, first.rider, refolded)
+      declining_cars.rebuild_trip(edit state, first.rider, refolded)
       read += refolded.requests
     }
   }

@@ -32,7 +32,7 @@ pub fn record(edit state: State, key: BookingKey, event: Event) -> Booking {
     }
   }
 
-  claim if succeeds { state.spoils_no_list_of(old state) }
+  claim if succeeds { state.spoils_no_declining_cars_of(old state) }
 
   // A cancellation, a pickup, a decline or a repeat is never refused.
   claim if fails {

@@ -15,10 +15,10 @@ pub type BookingKey = (Text, Text)
 pub type DeclineKey = (Text, Text, Text)
 
 // A request's rider and time, followed by its BookingKey. So a trip's requests are side by side.
-pub type DeclinersKey = (Text, Moment, Text, Text)
+pub type DecliningCarsKey = (Text, Moment, Text, Text)
 
-// The cars whose declines of one request count, unless too many declined it to list in one row.
-pub type Decliners = few(List<Text>) | many
+// The cars whose declines of one request count, unless too many declined it to fit in one row.
+pub type DecliningCars = few(List<Text>) | many
 
 // When a trip started, and its rider.
 pub type TripKey = (Moment, Text)
@@ -38,7 +38,7 @@ pub type State {
 
   // These save a report from looking up each request and its declines. They follow from the two
   // tables above, and only declining_cars.stet edits them. A request with no row has no such cars.
-  pub decliners: store.Table<DeclinersKey, Decliners, store.OnDisk> = store.Table(),
+  pub declining_cars: store.Table<DecliningCarsKey, DecliningCars, store.OnDisk> = store.Table(),
 
   // These follow from the bookings, and only rides.stet edits them.
   pub trips: store.Table<TripKey, Trip, store.OnDisk, TripIndexes> = store.Table(),
@@ -53,7 +53,8 @@ pub type State {
   pub idle: store.Table<(Moment, Cell), Duration, store.OnDisk> = store.Table(),
 }
 
-pub State is store.Tables
+// That table was first saved under another name.
+pub State is store.Tables { declining_cars as "decliners" }
 
 pub const database = saved_state.Database<State>.new()
 
@@ -95,11 +96,12 @@ pub proof fn no_decline_is_overlooked_at_first(state: State) {
   claim state.has_no_overlooked_decline()
 }
 
-// Whether a request's list, unless it's too long to keep, has just the cars whose declines count.
-pub spec fn State.lists_right_cars(self, key: BookingKey) -> Bool {
+// Whether a request's declining cars, unless they're `many`, are just those whose declines count.
+pub spec fn State.has_right_declining_cars(self, key: BookingKey) -> Bool {
   booking = @bookings.row(key) else return true
   request = booking.request else return true
-  :few(cars) = (@decliners.row((request.rider, request.at, key.0, key.1)) else Decliners.few([]))
+  :few(cars) = (@declining_cars.row((request.rider, request.at, key.0, key.1))
+      else DecliningCars.few([]))
     else return true
   attempt = Attempt { at: request.at, cell: request.cell, canceled_at: booking.canceled_at }
   every car: Text {
@@ -107,38 +109,39 @@ pub spec fn State.lists_right_cars(self, key: BookingKey) -> Bool {
   }
 }
 
-// Whether each list is filed under the rider and the time of a saved request.
-spec fn State.has_no_stray_list(self) -> Bool {
-  every key: DeclinersKey {
-    @decliners.row(key) is none
+// Whether each row of declining cars is filed under the rider and the time of a saved request.
+spec fn State.has_no_stray_declining_cars(self) -> Bool {
+  every key: DecliningCarsKey {
+    @declining_cars.row(key) is none
       or (@bookings.row((key.2, key.3))?.request is some(request)
         and (request.rider, request.at) == (key.0, key.1))
   }
 }
 
-// This goes request by request, since older data has no lists until it's recounted.
-pub spec fn State.spoils_no_list_of(self, before: State) -> Bool {
-  if before.has_no_overlooked_decline() and before.has_no_stray_list() {
-    @has_no_stray_list() and every key: BookingKey {
-      if before.lists_right_cars(key) { @lists_right_cars(key) }
+// This goes request by request, since older data has no declining cars until it's recounted.
+pub spec fn State.spoils_no_declining_cars_of(self, before: State) -> Bool {
+  if before.has_no_overlooked_decline() and before.has_no_stray_declining_cars() {
+    @has_no_stray_declining_cars() and every key: BookingKey {
+      if before.has_right_declining_cars(key) { @has_right_declining_cars(key) }
     }
   }
 }
 
-// A new store starts out right, and one from before there were lists has no stray one.
-pub proof fn lists_are_right_at_first(state: State) {
-  require every key: DeclinersKey { state.decliners.row(key) is none }
+// A new store starts out right, and one from before that table has no stray row.
+pub proof fn declining_cars_are_right_at_first(state: State) {
+  require every key: DecliningCarsKey { state.declining_cars.row(key) is none }
 
-  claim state.has_no_stray_list()
+  claim state.has_no_stray_declining_cars()
   claim every key: BookingKey {
-    state.bookings.row(key) is not none or state.lists_right_cars(key)
+    state.bookings.row(key) is not none or state.has_right_declining_cars(key)
   }
 }
 
 pub State is saved_state.Stored {
   fn rules(before: State, after: State, edit tx: Tx) {
     // A new table won't compile until it's listed here.
-    State { bookings: _, declines: _, decliners: _, trips: _, recount: _, cars: _, idle: _ } = after
+    State { bookings: _, declines: _, declining_cars: _, trips: _, recount: _, cars: _, idle: _ } =
+      after
 
     nothing_lost = after.bookings.all_changes(before.bookings, (_, old_booking, new_booking) => {
       was = old_booking else return true
@@ -162,7 +165,7 @@ pub State is saved_state.Stored {
         has_earliest and after.has_no_overlooked_decline()
       }
 
-      proved require after.spoils_no_list_of(before)
+      proved require after.spoils_no_declining_cars_of(before)
     }
 
     new_requests =

@@ -3,8 +3,8 @@ part trip_pieces, trip_declines
 
 import ./grid { Cell }
 
-// Raise this with any change to what `fold` returns or declining_cars.stet lists for requests that
-// are already saved, so that they're recounted.
+// The version of the rules that make trips and declining cars out of saved posts. Raise it if the
+// same posts would now give other results. The next start then recounts the saved data.
 pub const rules_version = 4
 
 // A request that's neither canceled nor picked up is taken to have ended after this long.
