@@ -1,6 +1,7 @@
 // Saves the declines that apps post, keeps each request's declining cars, which are those whose
 // declines count, and counts an area's. The cars' ids don't leave this module.
 import ./bookings { Booking, Event }
+import ./decline_rules
 import ./grid { Cell }
 import ./rows { TripRow }
 import ./state { BookingKey, DeclineKey, DecliningCars, DecliningCarsKey, State }
@@ -49,8 +50,8 @@ fn add(edit state: State, key: BookingKey, booking: Booking, car: Str, at: Momen
 fn rebuild(edit state: State, key: BookingKey, booking: Booking) {
   proved require state.bookings.row(key) == booking
 
-  claim booking.declined_at is none or state.has_right_declining_cars(key)
-  claim state.spoils_no_declining_cars_of(old state)
+  claim booking.declined_at is none or decline_rules.has_right_declining_cars(state, key)
+  claim decline_rules.spoils_no_declining_cars(old state, state)
 
   request = booking.request else return
   if booking.declined_at is none { return }
@@ -80,7 +81,7 @@ fn rebuild(edit state: State, key: BookingKey, booking: Booking) {
 
 // Does that for each request of one of the rider's trips.
 pub fn rebuild_trip(edit state: State, rider: Str, trip: Trip) {
-  claim state.spoils_no_declining_cars_of(old state)
+  claim decline_rules.spoils_no_declining_cars(old state, state)
 
   during = state.bookings
     .all_by(it => it.rider)

@@ -1,23 +1,34 @@
-// Ties the saved idle time to the cars' reports. It's worked out here from README.md's words, and
-// not by `Report.idle_until`, or a mistake there would be in the rule too.
+// The rules on the cars' reports, and those that tie the saved idle time to them. Idle time is
+// worked out here from README.md's words, and not by `Report.idle_until`, or a mistake there would
+// be in the rule too.
 //
 // Each row is compared with one report, so a route that takes many would have to save each in a
 // change of its own.
 import ./cars { Report }
+import ./changes { any_change }
 import ./grid { Cell }
 import ./state { State }
+
+// A report that went back in time could get a car's minutes counted again. An idle one may also be
+// ended at its own time, before it has earned any.
+pub fn reports_move_forward(before: State, after: State) -> Bool {
+  after.cars.all_changes(before.cars, (_, old_report, new_report) => {
+    was = old_report else return true
+    report = new_report else return false
+    is_ended = was.availability is :idle and report.availability is not :idle
+    report.at > was.at or (report.at == was.at and is_ended)
+  })
+}
 
 // Whether each row of idle time that has changed has grown by what a car's old report has earned.
 pub fn adds_nothing_else(before: State, after: State) -> Bool {
   after.idle.all_changes(before.idle, (key, old_total, new_total) => {
     was = old_total else 0s
-    is_unexplained = after.cars.all_changes(before.cars, (_, old_report, new_report) => {
-      not (old_report is some(report)
+    any_change(before.cars, after.cars, (_, old_report, new_report) => {
+      old_report is some(report)
         and new_report is some(next)
-        and new_total == was + earned(report, next.at, key))
+        and new_total == was + earned(report, next.at, key)
     })
-
-    not is_unexplained
   })
 }
 

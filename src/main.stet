@@ -1,8 +1,9 @@
 // Starts the server. NOTES.md lists the rules that must always hold.
 // - Each kind of caller has a module of routes, and access.stet says who is which kind.
-// - state.stet has the stored tables and their rules, and rides.stet keeps the trips up to date.
-//   trip_rules.stet and idle_rules.stet have the longer rules, rows.stet reads for the reports, and
-//   declining_cars.stet saves the declines and counts their cars.
+// - rides.stet saves what apps post and keeps the trips up to date, and declining_cars.stet does
+//   the same for declines and their cars. rows.stet reads for the reports.
+// - state.stet has the stored tables and lists their rules. decline_rules.stet, trip_rules.stet and
+//   idle_rules.stet spell those out, with a helper from changes.stet.
 // - recounts.stet brings the stored trips up to date at the start, if their rules have changed.
 // - trip_pieces.stet, trip_declines.stet, city_lines.stet and privacy.stet are proofs, which never
 //   run.

@@ -3,9 +3,11 @@
 // does.
 import server/rules
 import ./bookings { RideRequest }
+import ./decline_rules
 import ./declining_cars
 import ./rides
 import ./state { Recount, State, database }
+import ./trip_rules
 import ./trips
 
 // A change ends once it has read this many requests, so that it stays small.
@@ -35,15 +37,15 @@ fn advance(edit state: State, requests: Int) {
   keys = remaining.limit(requests).keys()
   var recount = finished, read = 0
   for key in keys {
-    invariant state.has_new_trips_under_their_starts(old state)
-    invariant state.spoils_no_declining_cars_of(old state)
+    invariant trip_rules.has_new_trips_under_their_starts(old state, state)
+    invariant decline_rules.spoils_no_declining_cars(old state, state)
 
     if read >= requests { break }
     recount.after = key
     trip = state.trips.get(key) else continue  // An earlier trip has taken its requests.
     first = RideRequest { rider: key.1, at: key.0, cell: trip.cell }
     for refolded in rides.refold_around(edit state, first) {
-      invariant state.spoils_no_declining_cars_of(old state)
+      invariant decline_rules.spoils_no_declining_cars(old state, state)
 
       declining_cars.rebuild_trip(edit state, first.rider, refolded)
       read += refolded.requests

@@ -1,7 +1,9 @@
 // Saves what apps post, and keeps each rider's stored trips equal to the fold of their requests.
 import ./bookings { Booking, Event, RideRequest }
+import ./decline_rules
 import ./declining_cars
 import ./state { BookingKey, DeclineKey, State }
+import ./trip_rules
 import ./trips { Attempt, Trip }
 
 // Each event folds its trip again while other writers wait, and an app that gave all of its guests
@@ -32,7 +34,7 @@ pub fn record(edit state: State, key: BookingKey, event: Event) -> Booking {
     }
   }
 
-  claim if succeeds { state.spoils_no_declining_cars_of(old state) }
+  claim if succeeds { decline_rules.spoils_no_declining_cars(old state, state) }
 
   // A cancellation, a pickup, a decline or a repeat is never refused.
   claim if fails {
@@ -81,7 +83,7 @@ pub fn refold_around(edit state: State, changed: RideRequest) -> List<Trip> {
   }
 
   for trip in folded {
-    invariant state.has_new_trips_under_their_starts(old state)
+    invariant trip_rules.has_new_trips_under_their_starts(old state, state)
 
     if not stored.has(trip) { state.trips.put((trip.started_at, rider), trip) }
   }

@@ -1,12 +1,13 @@
-// The stored data, and the rules that every change to it has to pass.
+// The stored data, and the list of rules that every change to it has to pass.
 import server/saved_state { Tx }
 import server/store
 import ./bookings { Booking }
 import ./cars { Report }
+import ./decline_rules
 import ./grid { Cell }
 import ./idle_rules
 import ./trip_rules
-import ./trips { Attempt, Trip }
+import ./trips { Trip }
 
 // An app's name, and its own id for a request.
 pub type BookingKey = (Text, Text)
@@ -73,136 +74,47 @@ TripIndexes is store.Indexes<TripKey, Trip> {
   fn add_keys(edit self, key: TripKey, _trip: Trip) { @rider.add((key.1, key.0)) }
 }
 
-// A loop that edits trips needs this invariant for the proof of the rules.
-pub spec fn State.has_new_trips_under_their_starts(self, before: State) -> Bool {
-  every key: TripKey {
-    @trips.row(key) is none
-      or @trips.row(key) == before.trips.row(key)
-      or @trips.row(key)?.started_at == key.0
-  }
-}
-
-// Whether each booking knows of a decline that's as early as any car's.
-spec fn State.has_no_overlooked_decline(self) -> Bool {
-  every key: DeclineKey {
-    bookings.is_no_later(@bookings.row((key.0, key.1))?.declined_at, @declines.row(key))
-  }
-}
-
-// That's true of a new store, and of one that was saved before there were declines.
-pub proof fn no_decline_is_overlooked_at_first(state: State) {
-  require every key: DeclineKey { state.declines.row(key) is none }
-
-  claim state.has_no_overlooked_decline()
-}
-
-// Whether a request's declining cars, unless they're `many`, are just those whose declines count.
-pub spec fn State.has_right_declining_cars(self, key: BookingKey) -> Bool {
-  booking = @bookings.row(key) else return true
-  request = booking.request else return true
-  :few(cars) = (@declining_cars.row((request.rider, request.at, key.0, key.1))
-      else DecliningCars.few([]))
-    else return true
-  attempt = Attempt { at: request.at, cell: request.cell, canceled_at: booking.canceled_at }
-  every car: Text {
-    cars.has(car) == (@declines.row((key.0, key.1, car)) is some(at) and attempt.is_in_time(at))
-  }
-}
-
-// Whether each row of declining cars is filed under the rider and the time of a saved request.
-spec fn State.has_no_stray_declining_cars(self) -> Bool {
-  every key: DecliningCarsKey {
-    @declining_cars.row(key) is none
-      or (@bookings.row((key.2, key.3))?.request is some(request)
-        and (request.rider, request.at) == (key.0, key.1))
-  }
-}
-
-// This goes request by request, since older data has no declining cars until it's recounted.
-pub spec fn State.spoils_no_declining_cars_of(self, before: State) -> Bool {
-  if before.has_no_overlooked_decline() and before.has_no_stray_declining_cars() {
-    @has_no_stray_declining_cars() and every key: BookingKey {
-      if before.has_right_declining_cars(key) { @has_right_declining_cars(key) }
-    }
-  }
-}
-
-// A new store starts out right, and one from before that table has no stray row.
-pub proof fn declining_cars_are_right_at_first(state: State) {
-  require every key: DecliningCarsKey { state.declining_cars.row(key) is none }
-
-  claim state.has_no_stray_declining_cars()
-  claim every key: BookingKey {
-    state.bookings.row(key) is not none or state.has_right_declining_cars(key)
-  }
-}
-
+// A rule with a `proved require` is proved for every route, as well as checked at every change.
+// That line only works here, and not in a function that this one calls.
 pub State is saved_state.Stored {
   fn rules(before: State, after: State, edit tx: Tx) {
     // A new table won't compile until it's listed here.
     State { bookings: _, declines: _, declining_cars: _, trips: _, recount: _, cars: _, idle: _ } =
       after
 
-    nothing_lost = after.bookings.all_changes(before.bookings, (_, old_booking, new_booking) => {
-      was = old_booking else return true
-      new_booking is some(booking) and booking.keeps(was)
-    })
+    kept_posts = tx.keeps_rule("what an app has posted is kept", keeps_each_booking(before, after))
+    proved require kept_posts
 
-    kept_nothing_lost = tx.keeps_rule("what an app has posted is kept", nothing_lost)
-    proved require kept_nothing_lost
+    no_decline_lost = decline_rules.none_is_lost(before, after)
+    kept_declines = tx.keeps_rule("a car's earliest decline is kept", no_decline_lost)
+    proved require kept_declines
 
-    no_decline_lost = after.declines.all_changes(before.declines, (_, old_time, new_time) => {
-      bookings.is_no_later(new_time, old_time)
-    })
-
-    kept_no_decline_lost = tx.keeps_rule("a car's earliest decline is kept", no_decline_lost)
-    proved require kept_no_decline_lost
-
-    has_earliest = bookings_have_earliest_declines(before, after)
+    has_earliest = decline_rules.bookings_have_the_earliest(before, after)
     tx.guard_rule("a booking has its cars' earliest decline", has_earliest)
+
+    // These two speak of rows that the change doesn't touch, so they can't run in `keeps_rule`. As
+    // it does, they let off a change that skips its proofs. The tests that break a rule on purpose
+    // do that, and package.stet lets no route.
     if not tx.skips_proof {
-      proved require if before.has_no_overlooked_decline() {
-        has_earliest and after.has_no_overlooked_decline()
+      proved require if decline_rules.none_is_overlooked(before) {
+        has_earliest and decline_rules.none_is_overlooked(after)
       }
 
-      proved require after.spoils_no_declining_cars_of(before)
+      proved require decline_rules.spoils_no_declining_cars(before, after)
     }
 
-    new_requests =
-      after.bookings.total_change(before.bookings, it => if it.request is none { 0 } else { 1 })
-    counted_requests = after.trips.total_change(before.trips, trip => trip.requests)
-    tx.guard_rule("the trips account for every request", counted_requests == new_requests)
+    tx.guard_rule("the trips account for every request", trip_rules.requests_add_up(before, after))
+    tx.guard_rule("the trips account for every pickup", trip_rules.pickups_add_up(before, after))
 
-    new_pickups = after.bookings.total_change(before.bookings, it => {
-      if it.request is none or it.picked_up_at is none { 0 } else { 1 }
-    })
+    under_own_start = trip_rules.all_are_under_their_starts(before, after)
+    kept_starts = tx.keeps_rule("a trip is stored under its start", under_own_start)
+    proved require kept_starts
 
-    counted_pickups = after.trips.total_change(before.trips, trip => trip.pickups)
-    tx.guard_rule("the trips account for every pickup", counted_pickups == new_pickups)
-
-    // Reports find a trip by its key.
-    under_own_start = after.trips.all_changes(before.trips, (key, _, new_trip) => {
-      trip = new_trip else return true
-      key.0 == trip.started_at
-    })
-
-    kept_under_own_start = tx.keeps_rule("a trip is stored under its start", under_own_start)
-    proved require kept_under_own_start
-
-    // With the count of requests, these two leave no request out of a trip, or in two.
     tx.guard_rule("a rider's trips don't overlap", trip_rules.none_overlap(before, after))
     are_folded = trip_rules.all_match_their_requests(before, after)
     tx.guard_rule("a trip is the fold of its requests", are_folded)
 
-    // Otherwise a car's minutes could be counted a second time. An idle report may also be ended at
-    // its own time, before it has earned any.
-    only_forward = after.cars.all_changes(before.cars, (_, old_report, new_report) => {
-      was = old_report else return true
-      report = new_report else return false
-      is_ended = was.availability is :idle and report.availability is not :idle
-      report.at > was.at or (report.at == was.at and is_ended)
-    })
-
+    only_forward = idle_rules.reports_move_forward(before, after)
     kept_only_forward = tx.keeps_rule("a car's reports only move forward in time", only_forward)
     proved require kept_only_forward
 
@@ -216,20 +128,9 @@ pub State is saved_state.Stored {
   }
 }
 
-// Whether no new decline is earlier than its booking says, and no booking has a new time of decline
-// unless a car declined it then.
-fn bookings_have_earliest_declines(before: State, after: State) -> Bool {
-  none_is_earlier = after.declines.all_changes(before.declines, (key, _, new_time) => {
-    bookings.is_no_later(after.bookings.get((key.0, key.1))?.declined_at, new_time)
+fn keeps_each_booking(before: State, after: State) -> Bool {
+  after.bookings.all_changes(before.bookings, (_, old_booking, new_booking) => {
+    was = old_booking else return true
+    new_booking is some(booking) and booking.keeps(was)
   })
-
-  none_is_made_up = after.bookings.all_changes(before.bookings, (key, old_booking, new_booking) => {
-    declined_at = new_booking?.declined_at
-    declined_at == old_booking?.declined_at
-      or not after.declines.all_changes(before.declines, (decline, _, new_time) => {
-        (decline.0, decline.1) != key or new_time != declined_at
-      })
-  })
-
-  none_is_earlier and none_is_made_up
 }

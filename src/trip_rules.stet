@@ -1,10 +1,42 @@
-// Checks the stored trips that a change touches against the requests that they stand for. These
-// rules run at every change and aren't proved, since a proof can't follow an index on disk. But
+// The rules that tie the stored trips to the requests that they stand for. They run at every
+// change. Only the one on keys is proved, since a proof can't follow an index on disk. But
 // trip_pieces.stet proves that checking one trip at a time is enough.
 //
-// Nothing here calls rides.stet, or a mistake there would be in the check too.
-import ./state { State }
+// Nothing here calls rides.stet or `Booking.attempt`, or a mistake there would be in the check too.
+import ./state { State, TripKey }
 import ./trips { Attempt, Trip }
+
+// With `none_overlap` and `all_match_their_requests`, this leaves no request out of a trip, or in
+// two.
+pub fn requests_add_up(before: State, after: State) -> Bool {
+  saved = after.bookings.total_change(before.bookings, it => if it.request is none { 0 } else { 1 })
+  after.trips.total_change(before.trips, trip => trip.requests) == saved
+}
+
+pub fn pickups_add_up(before: State, after: State) -> Bool {
+  saved = after.bookings.total_change(before.bookings, it => {
+    if it.request is none or it.picked_up_at is none { 0 } else { 1 }
+  })
+
+  after.trips.total_change(before.trips, trip => trip.pickups) == saved
+}
+
+// Reports find a trip by its key.
+pub fn all_are_under_their_starts(before: State, after: State) -> Bool {
+  after.trips.all_changes(before.trips, (key, _, new_trip) => {
+    trip = new_trip else return true
+    key.0 == trip.started_at
+  })
+}
+
+// A loop that edits trips needs this invariant, to prove the rule above.
+pub spec fn has_new_trips_under_their_starts(before: State, after: State) -> Bool {
+  every key: TripKey {
+    after.trips.row(key) is none
+      or after.trips.row(key) == before.trips.row(key)
+      or after.trips.row(key)?.started_at == key.0
+  }
+}
 
 // Whether the change has left each trip clear of its rider's others.
 pub fn none_overlap(before: State, after: State) -> Bool {

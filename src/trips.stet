@@ -56,7 +56,7 @@ fn Attempt.closes_at(self) -> Moment {
 
 // Whether a decline of this request that's dated then came while the rider may have been waiting.
 pub fn Attempt.counts_decline(self, time: Moment) -> Bool {
-  claim result == @is_in_time(time)
+  claim result == is_in_time(time, @at, @canceled_at)
 
   time <= (@gave_up_at() else (@at + longest_wait_to_decline))
 }
@@ -162,16 +162,16 @@ spec fn Attempt.deadline(self) -> Moment {
   }
 }
 
-// Whether a decline with this date counts, in README.md's terms.
-pub spec fn Attempt.is_in_time(self, decline: Moment) -> Bool {
-  match @canceled_at {
-    some(cancellation) if cancellation - @at <= 1h => decline <= cancellation or decline <= @at
-    else => decline - @at <= 1h
+// Whether a decline with this date counts, for a request with these times, in README.md's terms.
+pub spec fn is_in_time(decline: Moment, asked: Moment, canceled: Moment?) -> Bool {
+  match canceled {
+    some(cancellation) if cancellation - asked <= 1h => decline <= cancellation or decline <= asked
+    else => decline - asked <= 1h
   }
 }
 
 spec fn Attempt.was_declined_in_time(self) -> Bool {
-  @declined_at is some(time) and @is_in_time(time)
+  @declined_at is some(time) and is_in_time(time, @at, @canceled_at)
 }
 
 // Only a wait for a car that did come can explain a trip that's open long after its request, and
