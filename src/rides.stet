@@ -105,9 +105,9 @@ fn affected_by(state: State, changed: RideRequest) -> Stretch {
   since = stored.first()?.started_at else changed.at
   for row in state.bookings.all_by(it => it.rider).under(rider).from((rider, since)) {
     attempt = row.value().attempt()
-    is_in_last_trip = stored.last() is some(last) and attempt.at <= last.closes_at
+    is_in_last_trip = stored.last() is some(last) and attempt.joins(last)
     if not is_in_last_trip and state.trips.get((attempt.at, rider)) is some(next) {
-      if refolded is some(trip) and attempt.at > trip.closes_at { break }
+      if refolded is some(trip) and not attempt.joins(trip) { break }
       stored.push(next)
     }
 

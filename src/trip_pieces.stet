@@ -2,22 +2,6 @@
 // checked. None of this runs.
 part of trips
 
-// What `fold` returns, in a form that suits induction.
-spec fn folded(attempts: [Attempt]) -> [Trip] {
-  require attempts.size <= 1 << 48
-
-  claim result.is_empty() == attempts.is_empty()
-  claim every trip in result { 0 <= trip.pickups <= trip.requests <= attempts.size }
-
-  latest = attempts.last() else return []
-  trips = folded(attempts[..attempts.size - 1])
-  if trips.last() is some(current) and latest.at <= current.closes_at {
-    trips[..trips.size - 1] + [current.with_retry(latest)]
-  } else {
-    trips + [Trip.starting_with(latest)]
-  }
-}
-
 // A history may be cut wherever a request comes after the trip before it has closed.
 pub proof fn folds_in_pieces(earlier: [Attempt], later: [Attempt]) {
   require earlier.size + later.size <= 1 << 48

@@ -1,5 +1,5 @@
-// Folds one rider's requests into the trips that they wanted.
-part trip_pieces, trip_declines
+// Folds one rider's requests into the trips that they wanted. Its parts prove what that gives.
+part trip_claims, trip_pieces, trip_declines
 
 import ./grid { Cell }
 
@@ -132,19 +132,35 @@ fn Trip.with_retry(self, retry: Attempt) -> Trip {
   }
 }
 
+pub fn Attempt.joins(self, trip: Trip) -> Bool { @at <= trip.closes_at }
+
 // The trip that an attempt is in, so far, given the one that the rider's attempt before it is in.
 pub fn Attempt.trip_after(self, previous: Trip?) -> Trip {
   match previous {
-    some(trip) if @at <= trip.closes_at => trip.with_retry(self)
+    some(trip) if @joins(trip) => trip.with_retry(self)
     else => Trip.starting_with(self)
   }
 }
 
-spec fn Trip.covers(self, attempt: Attempt) -> Bool { @started_at <= attempt.at <= @closes_at }
+// Takes one rider's attempts, earliest first, and returns their trips in the same order.
+pub fn fold(attempts: [Attempt]) -> List<Trip> {
+  require every i in 1..attempts.size { attempts[i - 1].at <= attempts[i].at }
 
-// Whether this attempt has a say in when the trip closes.
-spec fn Trip.waits_for(self, attempt: Attempt) -> Bool {
-  @covers(attempt) and (@pickups == 0 or attempt.picked_up_at is not none)
+  // So all that the parts prove of `folded` is true of this function.
+  claim result == folded(attempts)
+
+  var trips = List<Trip>()
+  for done, attempt in attempts {
+    invariant trips == folded(attempts[..done])
+
+    if trips.last() is some(current) and attempt.joins(current) {
+      trips[trips.size - 1] = current.with_retry(attempt)
+    } else {
+      trips.push(Trip.starting_with(attempt))
+    }
+  }
+
+  trips
 }
 
 // The time at which this request's pickup counts, in README.md's terms.
@@ -170,236 +186,18 @@ pub spec fn is_in_time(decline: Moment, asked: Moment, canceled: Moment?) -> Boo
   }
 }
 
-spec fn Attempt.was_declined_in_time(self) -> Bool {
-  @declined_at is some(time) and is_in_time(time, @at, @canceled_at)
-}
+// What `fold` returns, in a form that suits induction.
+spec fn folded(attempts: [Attempt]) -> [Trip] {
+  require attempts.size <= 1 << 48
 
-// Only a wait for a car that did come can explain a trip that's open long after its request, and
-// nobody waits for good.
-spec fn Attempt.may_hold_until(self, time: Moment) -> Bool {
-  time <= @at + 90m
-    or (@picked_up_at is some(pickup) and time <= pickup + 10m and time <= @at + 3h + 10m)
-}
+  claim result.is_empty() == attempts.is_empty()
+  claim every trip in result { 0 <= trip.pickups <= trip.requests <= attempts.size }
 
-// Whether a trip that began at `start`, and has had these attempts since, is open at `time`. Once a
-// car has come, only pickups hold it open.
-spec fn is_held_open(attempts: [Attempt], start: Moment, time: Moment) -> Bool {
-  has_pickup = any attempt in attempts { attempt.at >= start and attempt.picked_up_at is not none }
-  any attempt in attempts {
-    attempt.at >= start
-      and time <= attempt.deadline()
-      and (attempt.picked_up_at is not none or not has_pickup)
+  latest = attempts.last() else return []
+  trips = folded(attempts[..attempts.size - 1])
+  if trips.last() is some(current) and latest.at <= current.closes_at {
+    trips[..trips.size - 1] + [current.with_retry(latest)]
+  } else {
+    trips + [Trip.starting_with(latest)]
   }
-}
-
-// Takes one rider's attempts, earliest first, and returns their trips in the same order.
-pub fn fold(attempts: [Attempt]) -> List<Trip> {
-  require every i in 1..attempts.size { attempts[i - 1].at <= attempts[i].at }
-
-  // Each request is in a trip, and in only one, since trips don't overlap.
-  claim every attempt in attempts {
-    any trip in result { trip.covers(attempt) }
-  }
-
-  claim every i in 0..result.size {
-    every j in 0..i { result[j].closes_at < result[i].started_at }
-  }
-
-  claim result.sum(trip => trip.requests) == attempts.size
-
-  // Each trip counts just its own requests and pickups.
-  claim every trip in result {
-    trip.requests == attempts.count(it => trip.covers(it))
-      and trip.pickups == attempts.count(it => trip.covers(it) and it.picked_up_at is not none)
-  }
-
-  // A trip has the place and time of its first request, since it covers none that's earlier.
-  claim every trip in result {
-    any attempt in attempts { attempt.at == trip.started_at and attempt.cell == trip.cell }
-  }
-
-  // Of requests at the same instant, the one that's listed first gives the place.
-  claim every trip in result {
-    every i, attempt in attempts {
-      if attempt.at == trip.started_at and (i == 0 or attempts[i - 1].at < attempt.at) {
-        trip.cell == attempt.cell
-      }
-    }
-  }
-
-  // It's served just if one of its requests was picked up.
-  claim every trip in result {
-    (trip.pickups > 0)
-      == any attempt in attempts { trip.covers(attempt) and attempt.picked_up_at is not none }
-  }
-
-  // The harm: no car came for the rider during a trip that isn't served, or from a request that
-  // they had made by its end.
-  claim every trip in result {
-    every attempt in attempts {
-      if trip.pickups == 0 and attempt.counted_pickup() is some(pickup) {
-        pickup < trip.started_at or attempt.at > trip.closes_at
-      }
-    }
-  }
-
-  // Nor does such a trip have a request from the first 10 minutes of any of the rider's rides.
-  claim every trip in result {
-    every retry in attempts {
-      every ride in attempts {
-        if trip.covers(retry) and ride.counted_pickup() is some(pickup) {
-          trip.pickups > 0 or not (0s <= retry.at - pickup <= 10m)
-        }
-      }
-    }
-  }
-
-  // Nor does such a trip close within half an hour of one of its requests, or of a cancellation
-  // that came within the hour.
-  claim every trip in result {
-    every attempt in attempts {
-      if trip.pickups == 0 and trip.covers(attempt) {
-        trip.closes_at >= attempt.at + 30m
-          and if attempt.canceled_at is some(cancellation) and cancellation <= attempt.at + 1h {
-            trip.closes_at >= cancellation + 30m
-          }
-      }
-    }
-  }
-
-  // A trip closes at the last deadline of its requests, or of its pickups if it has any. So it
-  // can't stay open for good.
-  claim every trip in result {
-    any attempt in attempts {
-      trip.waits_for(attempt) and trip.closes_at == attempt.deadline()
-    }
-  }
-
-  claim every trip in result {
-    every attempt in attempts {
-      if trip.waits_for(attempt) { attempt.deadline() <= trip.closes_at }
-    }
-  }
-
-  // The other harm: unmet demand is never hidden in an earlier trip. A request that doesn't start
-  // its trip was made while the ones before it still held that trip open.
-  claim every trip in result {
-    every i, attempt in attempts {
-      if trip.covers(attempt) and attempt.at > trip.started_at {
-        is_held_open(attempts[..i], trip.started_at, attempt.at)
-      }
-    }
-  }
-
-  // Whatever is posted of it, a request holds its trip open for 3 hours and 10 minutes at most, or
-  // 90 minutes if it gets no pickup. That goes for the trip's end, and for each request that joins
-  // it on the way.
-  claim every trip in result {
-    any attempt in attempts {
-      trip.covers(attempt) and attempt.may_hold_until(trip.closes_at)
-    }
-  }
-
-  claim every trip in result {
-    every i, attempt in attempts {
-      if trip.covers(attempt) and attempt.at > trip.started_at {
-        any earlier in attempts[..i] { trip.covers(earlier) and earlier.may_hold_until(attempt.at) }
-      }
-    }
-  }
-
-  // A decline stays with its request, and one request that doesn't report them leaves it unknown
-  // whether the trip had any.
-  claim every trip in result {
-    trip.has_decline
-      == any attempt in attempts { trip.covers(attempt) and attempt.was_declined_in_time() }
-  }
-
-  claim every trip in result {
-    trip.reports_declines
-      == every attempt in attempts { not trip.covers(attempt) or attempt.reports_declines }
-  }
-
-  // So trip_pieces.stet's proofs are about this function.
-  claim result == folded(attempts)
-
-  var trips = List<Trip>()
-  for done, attempt in attempts {
-    invariant trips == folded(attempts[..done])
-    invariant every trip in trips { trip.pickups >= 0 and trip.started_at <= trip.closes_at }
-    invariant done == 0 or trips[trips.size - 1].covers(attempts[done - 1])
-    invariant every k in 0..done { attempts[k].at <= attempts[done - 1].at }
-    invariant every i in 0..trips.size {
-      every j in 0..i { trips[j].closes_at < trips[i].started_at }
-    }
-
-    invariant trips.sum(trip => trip.requests) == done
-
-    invariant every trip in trips {
-      if trip.pickups > 0 {
-        any k in 0..done {
-          trip.covers(attempts[k]) and attempts[k].picked_up_at is not none
-        }
-      }
-    }
-
-    invariant every trip in trips {
-      every k in 0..done {
-        if attempts[k].counted_pickup() is some(pickup) and attempts[k].at <= trip.closes_at {
-          if trip.covers(attempts[k]) {
-            trip.pickups > 0 and pickup + 10m <= trip.closes_at
-          } else {
-            pickup + 10m < trip.started_at
-          }
-        }
-      }
-    }
-
-    invariant every trip in trips { trip.started_at <= attempts[done - 1].at }
-    invariant every trip in trips {
-      trip.requests == attempts[..done].count(it => trip.covers(it))
-    }
-
-    invariant every trip in trips {
-      trip.pickups == attempts[..done].count(it => trip.covers(it) and it.picked_up_at is not none)
-    }
-
-    invariant every trip in trips {
-      trip.reports_declines
-        == every k in 0..done { not trip.covers(attempts[k]) or attempts[k].reports_declines }
-    }
-
-    invariant every k in 0..done { attempts[k].at <= trips[trips.size - 1].closes_at }
-    invariant every trip in trips {
-      any k in 0..done {
-        trip.waits_for(attempts[k]) and trip.closes_at == attempts[k].deadline()
-      }
-    }
-
-    invariant every trip in trips {
-      every k in 0..done {
-        if trip.waits_for(attempts[k]) { attempts[k].deadline() <= trip.closes_at }
-      }
-    }
-
-    invariant every trip in trips {
-      every k in 0..done {
-        if trip.covers(attempts[k]) and attempts[k].at > trip.started_at {
-          is_held_open(attempts[..k], trip.started_at, attempts[k].at)
-        }
-      }
-    }
-
-    prove if trips.last() is some(current) and attempt.at <= current.closes_at {
-      is_held_open(attempts[..done], current.started_at, attempt.at)
-    }
-
-    if trips.last() is some(current) and attempt.at <= current.closes_at {
-      trips[trips.size - 1] = current.with_retry(attempt)
-    } else {
-      trips.push(Trip.starting_with(attempt))
-    }
-  }
-
-  trips
 }
