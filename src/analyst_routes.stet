@@ -11,6 +11,7 @@ import ./grid { Cell, District, Point }
 import ./periods { Period }
 import ./rows { TripRow }
 import ./state { database, State }
+import ./sums
 import ./tallies { Figure, Tally, Totals, share }
 
 pub fn add_routes(edit router: http.Router<Text>) { router.read("GET /totals", list_totals) }

@@ -1,14 +1,8 @@
 // Says just what's in the city's lines, and proves that nothing counts twice. None of this runs.
 part of analyst_routes
 
-spec fn has_no_repeats(districts: [District]) -> Bool {
-  every j in 0..districts.size {
-    every i in 0..j { districts[i] != districts[j] }
-  }
-}
-
 spec fn districts_of(started: [TripRow]) -> [District] {
-  claim has_no_repeats(result)
+  claim sums.has_no_repeats(result)
   claim every district: District {
     result.has(district) == not disclosure.trips_of(district, started).is_empty()
   }
@@ -20,7 +14,7 @@ spec fn districts_of(started: [TripRow]) -> [District] {
 
 // The districts that may be shown for this hour.
 spec fn crowds(state: State, hour: Moment) -> [District] {
-  claim has_no_repeats(result)
+  claim sums.has_no_repeats(result)
   claim every district: District { result.has(district) == is_crowded(state, hour, district) }
 
   districts_of(trips_during(state, hour)).filter(district => is_crowded(state, hour, district))
@@ -110,7 +104,7 @@ pub proof fn no_trip_counts_twice(state: State, hour: Moment, figure: Figure, no
       .filter(row => is_crowded(state, hour, row.1.cell.district()))
       .sum(row => share(row.1, figure, now))
 
-  sum_by_districts(
+  sums.group_by_group(
     crowds(state, hour),
     trips_during(state, hour),
     row => row.1.cell.district(),
@@ -136,7 +130,7 @@ pub proof fn no_idle_time_counts_twice(state: State, hour: Moment) {
     total_idle_is_exact(idle_there(state, hour, district))
   }
 
-  sum_by_districts(
+  sums.group_by_group(
     crowds(state, hour),
     idle_during(state, hour),
     row => row.0.district(),
@@ -165,42 +159,6 @@ proof fn total_idle_is_exact(idle: [(Cell, Duration)]) {
   if not idle.is_empty() { total_idle_is_exact(idle[..idle.size - 1]) }
 }
 
-proof fn sum_by_districts<T: Exact>(
-  districts: [District],
-  items: [T],
-  district_of: fn(T) -> District,
-  of_item: fn(T) -> Int,
-  of_district: fn(District) -> Int,
-) {
-  require has_no_repeats(districts)
-  require every district in districts {
-    of_district(district) == items.filter(item => district_of(item) == district).sum(of_item)
-  }
-
-  claim districts.sum(of_district)
-    == items.filter(item => districts.has(district_of(item))).sum(of_item)
-
-  if districts.last() is some(last) {
-    others = districts[..districts.size - 1]
-    sum_by_districts(others, items, district_of, of_item, of_district)
-    one_more_district(others, last, items, district_of, of_item)
-  }
-}
-
-proof fn one_more_district<T: Exact>(
-  others: [District],
-  last: District,
-  items: [T],
-  district_of: fn(T) -> District,
-  of_item: fn(T) -> Int,
-) {
-  require not others.has(last)
-
-  claim items.filter(item => (others + [last]).has(district_of(item))).sum(of_item)
-    == items.filter(item => others.has(district_of(item))).sum(of_item)
-      + items.filter(item => district_of(item) == last).sum(of_item)
-}
-
 proof fn shown_adds_up(shown: Map<District, Tally>, state: State, hour: Moment, now: Moment) {
   require every district: District { shown.has(district) == is_crowded(state, hour, district) }
   require every district, tally in shown {
@@ -218,7 +176,7 @@ proof fn shown_adds_up(shown: Map<District, Tally>, state: State, hour: Moment, 
   prove every figure: Figure {
     shown.values().sum(tally => tally.figure(figure)) == city_figure(state, hour, figure, now)
   } by {
-    sum_of_values(
+    sums.values_by_keys(
       shown,
       crowds(state, hour),
       tally => tally.figure(figure),
@@ -226,7 +184,7 @@ proof fn shown_adds_up(shown: Map<District, Tally>, state: State, hour: Moment, 
     )
   }
 
-  sum_of_values(shown, crowds(state, hour), _ => 1, _ => 1)
+  sums.values_by_keys(shown, crowds(state, hour), _ => 1, _ => 1)
 
   // Each of the four counts is one of those figures.
   sum_same(shown.values(), tally => tally.requests, tally => tally.figure(:requests))
@@ -234,53 +192,10 @@ proof fn shown_adds_up(shown: Map<District, Tally>, state: State, hour: Moment, 
   sum_same(shown.values(), tally => tally.abandoned, tally => tally.figure(:abandoned))
   sum_same(shown.values(), tally => tally.open, tally => tally.figure(:open))
 
-  sum_of_values(
+  sums.values_by_keys(
     shown,
     crowds(state, hour),
     tally => tally.idle.micros(),
     district => disclosure.total_idle(idle_there(state, hour, district)).micros(),
   )
-}
-
-proof fn sum_of_values(
-  shown: Map<District, Tally>,
-  districts: [District],
-  of_tally: fn(Tally) -> Int,
-  of_district: fn(District) -> Int,
-) {
-  require has_no_repeats(districts)
-  require every district: District { shown.has(district) == districts.has(district) }
-  require every district, tally in shown { of_tally(tally) == of_district(district) }
-
-  claim shown.values().sum(of_tally) == districts.sum(of_district)
-
-  sum_in_any_order(shown.keys(), districts, of_district)
-}
-
-proof fn sum_in_any_order(x: [District], y: [District], f: fn(District) -> Int) {
-  require has_no_repeats(x), has_no_repeats(y)
-  require every district: District { x.has(district) == y.has(district) }
-
-  claim x.sum(f) == y.sum(f)
-
-  prove every a in x {
-    f(a) == y.sum(b => if a == b { f(b) } else { 0 })
-  } by {
-    taken_once(y, a, f)
-  }
-
-  prove every b in y {
-    f(b) == x.sum(a => if a == b { f(b) } else { 0 })
-  } by {
-    taken_once(x, b, _ => f(b))
-  }
-
-  sum_by_rows_or_columns(x, y, (a, b) => if a == b { f(b) } else { 0 }, f, f)
-}
-
-proof fn taken_once(districts: [District], wanted: District, f: fn(District) -> Int) {
-  require has_no_repeats(districts)
-
-  claim districts.sum(district => if district == wanted { f(district) } else { 0 })
-    == if districts.has(wanted) { f(wanted) } else { 0 }
 }

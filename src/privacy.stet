@@ -255,7 +255,7 @@ proof fn cities_agree(a: State, b: State, hour: Moment, now: Moment) {
       )
     }
 
-    sum_in_any_order(
+    sums.in_any_order(
       crowds(a, hour),
       crowds(b, hour),
       district => trips_there(b, hour, district).sum(row => share(row.1, figure, now)),
@@ -270,13 +270,13 @@ proof fn cities_agree(a: State, b: State, hour: Moment, now: Moment) {
     }
   }
 
-  sum_in_any_order(crowds(a, hour), crowds(b, hour), _ => 1)
+  sums.in_any_order(crowds(a, hour), crowds(b, hour), _ => 1)
   sum_same(
     crowds(a, hour),
     district => disclosure.total_idle(idle_there(a, hour, district)).micros(),
     district => disclosure.total_idle(idle_there(b, hour, district)).micros(),
   )
-  sum_in_any_order(
+  sums.in_any_order(
     crowds(a, hour),
     crowds(b, hour),
     district => disclosure.total_idle(idle_there(b, hour, district)).micros(),
