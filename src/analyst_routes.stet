@@ -1,5 +1,5 @@
 // The one report that outside analysts may see.
-part city_lines, privacy
+part totals_spec, city_lines, privacy
 
 import format { Flat }
 import json { Json }

@@ -1,80 +1,5 @@
-// Says just what's in the city's lines, and proves that nothing counts twice. None of this runs.
+// Proves that the city's lines count nothing twice, and agree between reports. None of this runs.
 part of analyst_routes
-
-spec fn districts_of(started: [TripRow]) -> [District] {
-  claim sums.has_no_repeats(result)
-  claim every district: District {
-    result.has(district) == not disclosure.trips_of(district, started).is_empty()
-  }
-
-  last = started.last() else return []
-  (others, district) = (districts_of(started[..started.size - 1]), last.1.cell.district())
-  if others.has(district) { others } else { others + [district] }
-}
-
-// The districts that may be shown for this hour.
-spec fn crowds(state: State, hour: Moment) -> [District] {
-  claim sums.has_no_repeats(result)
-  claim every district: District { result.has(district) == is_crowded(state, hour, district) }
-
-  districts_of(trips_during(state, hour)).filter(district => is_crowded(state, hour, district))
-}
-
-spec fn city_figure(state: State, hour: Moment, figure: Figure, now: Moment) -> Int {
-  crowds(state, hour)
-    .sum(district => trips_there(state, hour, district).sum(row => share(row.1, figure, now)))
-}
-
-spec fn city_idle_micros(state: State, hour: Moment) -> Int {
-  crowds(state, hour)
-    .sum(district => disclosure.total_idle(idle_there(state, hour, district)).micros())
-}
-
-// A Duration goes no further than this, which is over 36,000 years.
-const most_micros = 1 << 60
-
-// This fixes every field of a line, given its hour.
-spec fn CityTotals.is_right(self, state: State, now: Moment) -> Bool {
-  totals = @totals.value
-  not crowds(state, @from).is_empty()
-    and @to == @from + 1h
-    and @districts_counted == crowds(state, @from).size
-    and totals.requests == city_figure(state, @from, :requests, now)
-    and totals.served == city_figure(state, @from, :served, now)
-    and totals.abandoned == city_figure(state, @from, :abandoned, now)
-    and totals.open == city_figure(state, @from, :open, now)
-    and totals.trips == totals.served + totals.abandoned + totals.open
-    and totals.idle_car_minutes.units
-      == max(-most_micros, min(city_idle_micros(state, @from), most_micros)) / 6_000_000
-}
-
-// Whether there's a line for each of these hours that has a crowd, in order, and nothing else.
-spec fn lines_just(city: [CityTotals], state: State, hours: [Moment], now: Moment) -> Bool {
-  city.strictly_sorted((a, b) => a.from < b.from)
-    and (every line in city { hours.has(line.from) and line.is_right(state, now) })
-    and every hour in hours {
-      if not crowds(state, hour).is_empty() {
-        any line in city { line.from == hour }
-      }
-    }
-}
-
-spec fn is_published_in(period: Period, hour: Moment, now: Moment) -> Bool {
-  hour.micros() % (1h).micros() == 0 and period.from <= hour < period.to and now - hour >= 3h
-}
-
-// The lines are whole hours that never overlap, so no trip or idle time is in two of them.
-spec fn TotalsReport.has_just_its_lines(self, state: State, period: Period, now: Moment) -> Bool {
-  @city.strictly_sorted((a, b) => a.from < b.from)
-    and (every line in @city {
-      is_published_in(period, line.from, now) and line.is_right(state, now)
-    })
-    and every hour: Moment {
-      if is_published_in(period, hour, now) and not crowds(state, hour).is_empty() {
-        any line in @city { line.from == hour }
-      }
-    }
-}
 
 // An hour's line doesn't depend on which report it's in.
 pub fn reports_agree_on_an_hour(

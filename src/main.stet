@@ -5,8 +5,9 @@
 // - state.stet has the stored tables and lists their rules. decline_rules.stet, trip_rules.stet and
 //   idle_rules.stet spell those out, with a helper from changes.stet.
 // - recounts.stet brings the stored trips up to date at the start, if their rules have changed.
-// - trip_claims.stet, trip_pieces.stet, trip_declines.stet, city_lines.stet, privacy.stet and
-//   sums.stet are proofs, which never run.
+// - These never run. trip_claims.stet, trip_pieces.stet and trip_declines.stet are the proofs about
+//   trips. totals_spec.stet says what analysts are told, and city_lines.stet and privacy.stet are
+//   the proofs about that, with lemmas from sums.stet.
 // - The rest is plain calculation: bookings, trips and cars make sense of what's posted, and
 //   tallies, shortages and disclosure make the reports, over grid's cells and periods' slots.
 // - scenes/ has the tests that run the whole server, with a file for each subject.

@@ -1,92 +1,5 @@
-// Says just what analysts are told, and proves that it doesn't depend on what's withheld. None of
-// this runs.
+// Proves that what analysts are told doesn't depend on what's withheld. None of this runs.
 part of analyst_routes
-
-import error
-
-spec fn trips_during(state: State, hour: Moment) -> [TripRow] {
-  state.trips.entries().filter(row => hour <= row.0.0 < hour + 1h)
-}
-
-// The stored trips that started in this district and hour.
-spec fn trips_there(state: State, hour: Moment, district: District) -> [TripRow] {
-  disclosure.trips_of(district, trips_during(state, hour))
-}
-
-spec fn idle_during(state: State, hour: Moment) -> [(Cell, Duration)] {
-  rows.saved_idle(state, hour)
-    + rows.saved_idle(state, hour + 15m)
-    + rows.saved_idle(state, hour + 30m)
-    + rows.saved_idle(state, hour + 45m)
-}
-
-spec fn idle_there(state: State, hour: Moment, district: District) -> [(Cell, Duration)] {
-  disclosure.idle_of(district, idle_during(state, hour))
-}
-
-spec fn is_crowded(state: State, hour: Moment, district: District) -> Bool {
-  disclosure.different_riders(trips_there(state, hour, district)) >= 10
-}
-
-// This fixes every field of a row, given its hour and its district.
-spec fn DistrictTotals.is_right(self, state: State, now: Moment) -> Bool {
-  district = District { middle: @district }
-  (started, totals) = (trips_there(state, @from, district), @totals.value)
-  is_crowded(state, @from, district)
-    and @to == @from + 1h
-    and identical(@center, @district.center())
-    and totals.requests == started.sum(row => share(row.1, :requests, now))
-    and totals.served == started.sum(row => share(row.1, :served, now))
-    and totals.abandoned == started.sum(row => share(row.1, :abandoned, now))
-    and totals.open == started.sum(row => share(row.1, :open, now))
-    and totals.trips == totals.served + totals.abandoned + totals.open
-    and totals.idle_car_minutes.units
-      == disclosure.total_idle(idle_there(state, @from, district)) / 6s
-}
-
-spec fn comes_before(a: DistrictTotals, b: DistrictTotals) -> Bool {
-  (a.from, a.district.q, a.district.r) < (b.from, b.district.q, b.district.r)
-}
-
-// Whether there's a row for each crowded district in these hours, in order, and nothing else.
-spec fn lists_just(found: [DistrictTotals], state: State, hours: [Moment], now: Moment) -> Bool {
-  found.strictly_sorted(comes_before)
-    and (every row in found { hours.has(row.from) and row.is_right(state, now) })
-    and every hour in hours {
-      every district: District {
-        if is_crowded(state, hour, district) {
-          any row in found { row.from == hour and row.district == district.middle }
-        }
-      }
-    }
-}
-
-spec fn is_whole_hours(period: Period) -> Bool {
-  period.from.micros() % (1h).micros() == 0
-    and period.to.micros() % (1h).micros() == 0
-    and 0s < period.to - period.from <= 24h
-}
-
-// Whether there's a row for each crowded district, in each hour that ended at least 2 hours ago.
-spec fn TotalsReport.covers(self, state: State, period: Period, now: Moment) -> Bool {
-  every hour: Moment {
-    every district: District {
-      if hour.micros() % (1h).micros() == 0
-          and period.from <= hour < period.to
-          and now - hour >= 3h
-          and is_crowded(state, hour, district) {
-        any row in @districts { row.from == hour and row.district == district.middle }
-      }
-    }
-  }
-}
-
-// Whether the rows are in order, and each is right and is for one of the period's published hours.
-spec fn TotalsReport.has_only_right_rows(self, state: State, period: Period, now: Moment) -> Bool {
-  @districts.strictly_sorted(comes_before) and every row in @districts {
-    is_published_in(period, row.from, now) and row.is_right(state, now)
-  }
-}
 
 spec fn differ_only_in_declines(x: [TripRow], y: [TripRow]) -> Bool {
   x.size == y.size and every i in 0..x.size {
@@ -114,20 +27,13 @@ proof fn declines_change_no_figure(x: [TripRow], y: [TripRow], now: Moment) {
 spec fn agree_where_shown(a: State, b: State, now: Moment) -> Bool {
   every hour: Moment {
     every district: District {
-      if hour.micros() % (1h).micros() == 0
-          and now - hour >= 3h
+      if is_published(hour, now)
           and (is_crowded(a, hour, district) or is_crowded(b, hour, district)) {
         differ_only_in_declines(trips_there(a, hour, district), trips_there(b, hour, district))
           and idle_there(a, hour, district) == idle_there(b, hour, district)
       }
     }
   }
-}
-
-type Outcome = replied(TotalsReport) | refused(error.Error)
-
-fn outcome_of(state: State, period: Period, now: Moment) -> Outcome {
-  :replied(totals_report(state, period, now) catch refusal { return :refused(refusal) })
 }
 
 // Two such states give an analyst the same reply, or the same refusal, for any period.
@@ -147,15 +53,15 @@ pub fn withheld_rows_change_no_reply(
     identical(x.districts, y.districts) and identical(x.city, y.city)
   } by {
     if first is :replied(x) and second is :replied(y) {
-      lists_agree(x, y, a, b, period, now)
-      lines_agree(x, y, a, b, period, now)
+      same_districts(x, y, a, b, period, now)
+      same_city(x, y, a, b, period, now)
     }
   }
 
   proof_only(if now >= Moment.epoch() and agree_where_shown(a, b, now) { identical(first, second) })
 }
 
-proof fn lists_agree(
+proof fn same_districts(
   x: TotalsReport,
   y: TotalsReport,
   a: State,
@@ -198,7 +104,7 @@ proof fn lists_agree(
   same_members_sorted(x.districts, y.districts, comes_before)
 }
 
-proof fn lines_agree(
+proof fn same_city(
   x: TotalsReport,
   y: TotalsReport,
   a: State,
@@ -214,21 +120,21 @@ proof fn lines_agree(
   prove every line in x.city {
     any other in y.city { identical(line, other) }
   } by {
-    cities_agree(a, b, line.from, now)
+    same_sums_for_the_hour(a, b, line.from, now)
   }
 
   prove every line in y.city {
     any other in x.city { identical(line, other) }
   } by {
-    cities_agree(a, b, line.from, now)
+    same_sums_for_the_hour(a, b, line.from, now)
   }
 
   // Both have the same lines, and are in the order of their hours.
   same_members_sorted(x.city, y.city, (first, second) => first.from < second.from)
 }
 
-proof fn cities_agree(a: State, b: State, hour: Moment, now: Moment) {
-  require agree_where_shown(a, b, now), hour.micros() % (1h).micros() == 0, now - hour >= 3h
+proof fn same_sums_for_the_hour(a: State, b: State, hour: Moment, now: Moment) {
+  require agree_where_shown(a, b, now), is_published(hour, now)
 
   claim crowds(a, hour).size == crowds(b, hour).size
   claim city_idle_micros(a, hour) == city_idle_micros(b, hour)
