@@ -47,37 +47,35 @@ fn totals_report(state: State, period: Period, now: Moment) -> TotalsReport {
 
   published_until = disclosure.published_until(now)
   hours = period.steps(1h).filter(hour => hour < published_until)
-  (districts, city) = totals_through(state, hours, now)
+  Listing { districts, city } = listing_of_hours(state, hours, now)
   TotalsReport { published_until, districts, city }
 }
 
-fn totals_through(
-  state: State,
-  hours: [Moment],
-  now: Moment,
-) -> (List<DistrictTotals>, List<CityTotals>) {
+// What a report has for some of its hours.
+data Listing { districts: List<DistrictTotals> = [], city: List<CityTotals> = [] }
+
+fn listing_of_hours(state: State, hours: [Moment], now: Moment) -> Listing {
   proved require hours.strictly_sorted((a, b) => a < b)
 
-  claim lists_just(result.0, state, hours, now)
-  claim lines_just(result.1, state, hours, now)
+  claim result.has_right_districts(state, hours, now)
+  claim result.has_right_city(state, hours, now)
 
-  var districts = List<DistrictTotals>(), city = List<CityTotals>()
+  var listing = Listing {}
   for done, hour in hours {
-    invariant lists_just(districts, state, hours[..done], now)
-    invariant lines_just(city, state, hours[..done], now)
+    invariant listing.has_right_districts(state, hours[..done], now)
+    invariant listing.has_right_city(state, hours[..done], now)
 
-    (found, line) = totals_in(state, hour, now)
-    districts.append(found)
-    if line is some(totals) { city.push(totals) }
+    Listing { districts, city } = listing_of_one_hour(state, hour, now)
+    listing.districts.append(districts)
+    listing.city.append(city)
   }
 
-  (districts, city)
+  listing
 }
 
-fn totals_in(state: State, from: Moment, now: Moment) -> (List<DistrictTotals>, CityTotals?) {
-  claim lists_just(result.0, state, [from], now)
-  claim (result.1 is none) == crowds(state, from).is_empty()
-  claim if result.1 is some(line) { line.from == from and line.is_right(state, now) }
+fn listing_of_one_hour(state: State, from: Moment, now: Moment) -> Listing {
+  claim result.has_right_districts(state, [from], now)
+  claim result.has_right_city(state, [from], now)
 
   started = rows.trips_between(state, from, from + 1h)
   idle = rows.idle_in(state, from)
@@ -86,31 +84,14 @@ fn totals_in(state: State, from: Moment, now: Moment) -> (List<DistrictTotals>, 
     + rows.idle_in(state, from + 45m)
 
   shown = disclosure.disclose(started, idle, now)
-  prove every district: District {
-    if shown.get(district) is some(tally) {
-      there = trips_there(state, from, district)
-      tally.requests == there.sum(row => share(row.1, :requests, now))
-        and tally.served == there.sum(row => share(row.1, :served, now))
-        and tally.abandoned == there.sum(row => share(row.1, :abandoned, now))
-        and tally.open == there.sum(row => share(row.1, :open, now))
-    }
-  } by {
-    spec tally = shown.get(district) else Tally {}
-    prove tally.figure(:requests) == tally.requests
-      and tally.figure(:served) == tally.served
-      and tally.figure(:abandoned) == tally.abandoned
-      and tally.figure(:open) == tally.open
-  }
-
-  found = district_totals(shown, from)
-  prove every row in found { row.is_right(state, now) }
+  districts = district_totals(shown, from)
+  prove every row in districts { row.is_right(state, now) }
   proof shown_adds_up(shown, state, from, now)
-  (found, city_totals(shown, from))
+  Listing { districts, city: if shown.is_empty() { [] } else { [city_totals(shown, from)] } }
 }
 
 // This counts only the districts that are shown, or subtracting them would give the withheld ones.
-fn city_totals(shown: Map<District, Tally>, from: Moment) -> CityTotals? {
-  if shown.is_empty() { return none }
+fn city_totals(shown: Map<District, Tally>, from: Moment) -> CityTotals {
   CityTotals {
     from,
     to: from + 1h,

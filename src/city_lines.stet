@@ -34,7 +34,7 @@ pub proof fn no_trip_counts_twice(state: State, hour: Moment, figure: Figure, no
     trips_during(state, hour),
     row => row.1.cell.district(),
     row => share(row.1, figure, now),
-    district => trips_there(state, hour, district).sum(row => share(row.1, figure, now)),
+    district => figure_of(trips_there(state, hour, district), figure, now),
   )
 }
 
@@ -92,31 +92,19 @@ proof fn shown_adds_up(shown: Map<District, Tally>, state: State, hour: Moment, 
   }
 
   claim shown.size == crowds(state, hour).size
-  claim shown.values().sum(tally => tally.requests) == city_figure(state, hour, :requests, now)
-  claim shown.values().sum(tally => tally.served) == city_figure(state, hour, :served, now)
-  claim shown.values().sum(tally => tally.abandoned) == city_figure(state, hour, :abandoned, now)
-  claim shown.values().sum(tally => tally.open) == city_figure(state, hour, :open, now)
   claim shown.values().sum(tally => tally.idle.micros()) == city_idle_micros(state, hour)
-
-  prove every figure: Figure {
+  claim every figure: Figure {
     shown.values().sum(tally => tally.figure(figure)) == city_figure(state, hour, figure, now)
   } by {
     sums.values_by_keys(
       shown,
       crowds(state, hour),
       tally => tally.figure(figure),
-      district => trips_there(state, hour, district).sum(row => share(row.1, figure, now)),
+      district => figure_of(trips_there(state, hour, district), figure, now),
     )
   }
 
   sums.values_by_keys(shown, crowds(state, hour), _ => 1, _ => 1)
-
-  // Each of the four counts is one of those figures.
-  sum_same(shown.values(), tally => tally.requests, tally => tally.figure(:requests))
-  sum_same(shown.values(), tally => tally.served, tally => tally.figure(:served))
-  sum_same(shown.values(), tally => tally.abandoned, tally => tally.figure(:abandoned))
-  sum_same(shown.values(), tally => tally.open, tally => tally.figure(:open))
-
   sums.values_by_keys(
     shown,
     crowds(state, hour),

@@ -11,10 +11,9 @@ proof fn declines_change_no_figure(x: [TripRow], y: [TripRow], now: Moment) {
   require differ_only_in_declines(x, y)
 
   claim disclosure.different_riders(x) == disclosure.different_riders(y)
-  claim x.sum(row => share(row.1, :requests, now)) == y.sum(row => share(row.1, :requests, now))
-  claim x.sum(row => share(row.1, :served, now)) == y.sum(row => share(row.1, :served, now))
-  claim x.sum(row => share(row.1, :abandoned, now)) == y.sum(row => share(row.1, :abandoned, now))
-  claim x.sum(row => share(row.1, :open, now)) == y.sum(row => share(row.1, :open, now))
+  claim every figure: Figure {
+    if is_sent(figure) { figure_of(x, figure, now) == figure_of(y, figure, now) }
+  }
 
   if not x.is_empty() {
     declines_change_no_figure(x[..x.size - 1], y[..y.size - 1], now)
@@ -139,32 +138,32 @@ proof fn same_sums_for_the_hour(a: State, b: State, hour: Moment, now: Moment) {
   claim crowds(a, hour).size == crowds(b, hour).size
   claim city_idle_micros(a, hour) == city_idle_micros(b, hour)
   claim every figure: Figure {
-    if figure is :requests | :served | :abandoned | :open {
+    if is_sent(figure) {
       city_figure(a, hour, figure, now) == city_figure(b, hour, figure, now)
     }
   } by {
     prove every district in crowds(a, hour) {
-      if figure is :requests | :served | :abandoned | :open {
-        trips_there(a, hour, district).sum(row => share(row.1, figure, now))
-          == trips_there(b, hour, district).sum(row => share(row.1, figure, now))
+      if is_sent(figure) {
+        figure_of(trips_there(a, hour, district), figure, now)
+          == figure_of(trips_there(b, hour, district), figure, now)
       }
     } by {
       declines_change_no_figure(trips_there(a, hour, district), trips_there(b, hour, district), now)
       cases figure
     }
 
-    if figure is :requests | :served | :abandoned | :open {
+    if is_sent(figure) {
       sum_same(
         crowds(a, hour),
-        district => trips_there(a, hour, district).sum(row => share(row.1, figure, now)),
-        district => trips_there(b, hour, district).sum(row => share(row.1, figure, now)),
+        district => figure_of(trips_there(a, hour, district), figure, now),
+        district => figure_of(trips_there(b, hour, district), figure, now),
       )
     }
 
     sums.in_any_order(
       crowds(a, hour),
       crowds(b, hour),
-      district => trips_there(b, hour, district).sum(row => share(row.1, figure, now)),
+      district => figure_of(trips_there(b, hour, district), figure, now),
     )
   }
 

@@ -125,6 +125,12 @@ pub fn add_idle(edit by_cell: Map<Cell, Tally>, idle: [(Cell, Duration)]) {
 }
 
 pub fn sum(parts: [Tally]) -> Tally {
+  claim every figure: Figure {
+    result.figure(figure) == parts.sum(part => part.figure(figure))
+  } by {
+    cases figure
+  }
+
   Tally {
     requests: parts.sum(part => part.requests),
     served: parts.sum(part => part.served),

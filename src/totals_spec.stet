@@ -73,6 +73,23 @@ spec fn crowds(state: State, hour: Moment) -> [District] {
   districts_of(trips_during(state, hour)).filter(district => is_crowded(state, hour, district))
 }
 
+// The figures that analysts are sent.
+
+spec fn is_sent(figure: Figure) -> Bool { figure is :requests | :served | :abandoned | :open }
+
+// Whether each of those is as `expected` says, and the trips are the sum of their outcomes.
+spec fn has_figures(totals: Totals, expected: fn(Figure) -> Int) -> Bool {
+  totals.requests == expected(:requests)
+    and totals.served == expected(:served)
+    and totals.abandoned == expected(:abandoned)
+    and totals.open == expected(:open)
+    and totals.trips == totals.served + totals.abandoned + totals.open
+}
+
+spec fn figure_of(started: [TripRow], figure: Figure, now: Moment) -> Int {
+  started.sum(row => share(row.1, figure, now))
+}
+
 // The districts' rows.
 
 // This fixes every field of a row, given its hour and its district.
@@ -82,11 +99,7 @@ spec fn DistrictTotals.is_right(self, state: State, now: Moment) -> Bool {
   is_crowded(state, @from, district)
     and @to == @from + 1h
     and identical(@center, @district.center())
-    and totals.requests == started.sum(row => share(row.1, :requests, now))
-    and totals.served == started.sum(row => share(row.1, :served, now))
-    and totals.abandoned == started.sum(row => share(row.1, :abandoned, now))
-    and totals.open == started.sum(row => share(row.1, :open, now))
-    and totals.trips == totals.served + totals.abandoned + totals.open
+    and has_figures(totals, figure => figure_of(started, figure, now))
     and totals.idle_car_minutes.units
       == disclosure.total_idle(idle_there(state, @from, district)) / 6s
 }
@@ -96,13 +109,13 @@ spec fn comes_before(a: DistrictTotals, b: DistrictTotals) -> Bool {
 }
 
 // Whether there's a row for each crowded district in these hours, in order, and nothing else.
-spec fn lists_just(found: [DistrictTotals], state: State, hours: [Moment], now: Moment) -> Bool {
-  found.strictly_sorted(comes_before)
-    and (every row in found { hours.has(row.from) and row.is_right(state, now) })
+spec fn Listing.has_right_districts(self, state: State, hours: [Moment], now: Moment) -> Bool {
+  @districts.strictly_sorted(comes_before)
+    and (every row in @districts { hours.has(row.from) and row.is_right(state, now) })
     and every hour in hours {
       every district: District {
         if is_crowded(state, hour, district) {
-          any row in found { row.from == hour and row.district == district.middle }
+          any row in @districts { row.from == hour and row.district == district.middle }
         }
       }
     }
@@ -129,8 +142,7 @@ spec fn TotalsReport.has_only_right_rows(self, state: State, period: Period, now
 // The city's lines.
 
 spec fn city_figure(state: State, hour: Moment, figure: Figure, now: Moment) -> Int {
-  crowds(state, hour)
-    .sum(district => trips_there(state, hour, district).sum(row => share(row.1, figure, now)))
+  crowds(state, hour).sum(district => figure_of(trips_there(state, hour, district), figure, now))
 }
 
 spec fn city_idle_micros(state: State, hour: Moment) -> Int {
@@ -147,22 +159,18 @@ spec fn CityTotals.is_right(self, state: State, now: Moment) -> Bool {
   not crowds(state, @from).is_empty()
     and @to == @from + 1h
     and @districts_counted == crowds(state, @from).size
-    and totals.requests == city_figure(state, @from, :requests, now)
-    and totals.served == city_figure(state, @from, :served, now)
-    and totals.abandoned == city_figure(state, @from, :abandoned, now)
-    and totals.open == city_figure(state, @from, :open, now)
-    and totals.trips == totals.served + totals.abandoned + totals.open
+    and has_figures(totals, figure => city_figure(state, @from, figure, now))
     and totals.idle_car_minutes.units
       == max(-most_micros, min(city_idle_micros(state, @from), most_micros)) / 6_000_000
 }
 
 // Whether there's a line for each of these hours that has a crowd, in order, and nothing else.
-spec fn lines_just(city: [CityTotals], state: State, hours: [Moment], now: Moment) -> Bool {
-  city.strictly_sorted((a, b) => a.from < b.from)
-    and (every line in city { hours.has(line.from) and line.is_right(state, now) })
+spec fn Listing.has_right_city(self, state: State, hours: [Moment], now: Moment) -> Bool {
+  @city.strictly_sorted((a, b) => a.from < b.from)
+    and (every line in @city { hours.has(line.from) and line.is_right(state, now) })
     and every hour in hours {
       if not crowds(state, hour).is_empty() {
-        any line in city { line.from == hour }
+        any line in @city { line.from == hour }
       }
     }
 }
