@@ -11,6 +11,7 @@
 // - The rest is plain calculation: bookings, trips and cars make sense of what's posted, and
 //   tallies, shortages and disclosure make the reports, over grid's cells and periods' slots.
 // - scenes/ has the tests that run the whole server, with a file for each subject.
+//   stories.tests has what the tests of single modules share.
 import cores
 import settings
 import system

@@ -1,10 +1,8 @@
-import sim
 import ./grid { Cell }
+import ./stories { Ride, Story, in_any_order, minute, record_all, rides_of }
 
-fn minute(n: Int) -> Moment { Moment.epoch() + n * 1m }
-
-fn requested(rider: Str, at: Int, q: Int = 0, reports_declines: Bool = false) -> Event {
-  :requested(RideRequest { rider, at: minute(at), cell: Cell { q, r: 0 } }, reports_declines)
+fn requested(rider: Str, at: Int, reports_declines: Bool = false) -> Event {
+  :requested(RideRequest { rider, at: minute(at), cell: Cell { q: 0, r: 0 } }, reports_declines)
 }
 
 fn post(edit state: State, id: Int, event: Event) { _ = record(edit state, ("red", "{id}"), event) }
@@ -48,14 +46,16 @@ test "a request reports its declines if any post of it says so" {
   expect state.bookings.get(("red", "1"))?.reports_declines == (first or second)
 }
 
-// Saves these requests, earliest first, and folds them just once, since that's much faster.
+fn fold_of(history: [Booking]) -> List<Trip> {
+  trips.fold(history.map(it => it.attempt()).sorted_by(it => it.at))
+}
+
+// Saves one rider's requests, and folds them just once, since that's much faster.
 fn with_history(history: [Booking]) -> State {
   var state = State {}
   for i, booking in history { state.bookings.put(("red", "earlier {i}"), booking) }
   if history.first()?.request is some(first) {
-    for trip in trips.fold(history.map(it => it.attempt())) {
-      state.trips.put((trip.started_at, first.rider), trip)
-    }
+    for trip in fold_of(history) { state.trips.put((trip.started_at, first.rider), trip) }
   }
 
   state
@@ -113,61 +113,27 @@ test "it takes both the requests and the pickups to make a trip too long" {
   expect counts(state) == [(requests + 1, pickups)]
 }
 
-// Times are in steps of 10 minutes, so that ties and exact deadlines are common.
-type Step = Int where 0 <= it <= 24
-
-data Story {
-  is_ann: Bool,
-  at: Step,
-  canceled_after: Step?,
-  picked_up_after: Step?,
-  declined_after: Step?,
-  is_flagged_later: Bool,
-}
-
-// Each event, with its request's id.
-fn events_of(stories: [Story]) -> List<(Int, Event)> {
-  var events = List<(Int, Event)>()
-  for id, story in stories {
-    at = story.at * 10
-    rider: Str = if story.is_ann { "ann" } else { "anna" }
-    events.push((id, requested(rider, at, q: id)))
-    if story.is_flagged_later {
-      events.push((id, requested(rider, at, q: id, reports_declines: true)))
-    }
-
-    if story.declined_after is some(n) { events.push((id, :declined("7", minute(at + n * 5 - 5)))) }
-    if story.canceled_after is some(n) { events.push((id, :canceled(minute(at + n * 5 - 5)))) }
-    if story.picked_up_after is some(n) { events.push((id, :picked_up(minute(at + n * 4 - 4)))) }
-  }
-
-  events
-}
-
 test "in whatever order events arrive, the trips are the fold of each whole history" (
   stories: List<Story>,
 ) {
-  var state = State {}, events = events_of(stories)
-  while not events.is_empty() {
-    (id, event) = events.swap_remove(Sim.below(events.size))
-    post(edit state, id, event)
+  var state = State {}
+  for it in in_any_order(rides_of(stories)) {
+    _ = record(edit state, it.key, it.event)
     for rider in ["ann", "anna"] {
       history = state.bookings.all().values().filter(booking => booking.request?.rider == rider)
       stored = state.trips.all().to_list().filter((((_, whose), _)) => whose == rider)
-      expect stored.map(((_, trip)) => trip)
-        == trips.fold(history.map(it => it.attempt()).sorted_by(a => a.at))
+      expect stored.map(((_, trip)) => trip) == fold_of(history)
     }
   }
 }
 
 test "an event reads no trips but its own and those that it changes" (stories: List<Story>) {
-  var state = State {}, events = events_of(stories)
-  while not events.is_empty() {
-    (id, event) = events.swap_remove(Sim.below(events.size))
+  var state = State {}
+  for it in in_any_order(rides_of(stories)) {
     var unfolded = copy state
-    booking = record(edit state, ("red", "{id}"), event)
+    booking = record(edit state, it.key, it.event)
     request = booking.request else continue
-    unfolded.bookings.put(("red", "{id}"), booking)
+    unfolded.bookings.put(it.key, booking)
 
     Stretch { attempts, stored } = affected_by(unfolded, request)
     expect attempts.size <= stored.sum(trip => trip.requests) + 1
@@ -180,31 +146,17 @@ test "an event reads no trips but its own and those that it changes" (stories: L
 
 // The retries come all at once, or up to 24 seconds apart.
 type Hundreds = Int where 0 <= it <= 30
+type Seconds = Int where 0 <= it <= 24
 type FewStories = List<Story> where it.size <= 6
 
 test "however often a rider has retried, all that they do next is counted" (
   retries: Hundreds,
-  seconds_apart: Step,
+  apart: Seconds,
   stories: FewStories,
 ) {
-  var sent = List.filled_by(retries * 100, i => ann_asked(minute(0) + i * seconds_apart * 1s))
-  var state = with_history(sent)
-  for id, story in stories {
-    at = minute(story.at * 10)
-    sent.push(Booking {
-      ..ann_asked(at),
-      canceled_at: story.canceled_after.map(n => at + n * 5m),
-      picked_up_at: story.picked_up_after.map(n => at + n * 4m),
-    })
-
-    var events: List<Event> = [requested("ann", story.at * 10)]
-    if story.canceled_after is some(n) { events.push(:canceled(at + n * 5m)) }
-    if story.picked_up_after is some(n) { events.push(:picked_up(at + n * 4m)) }
-    while not events.is_empty() {
-      post(edit state, id, events.swap_remove(Sim.below(events.size)))
-    }
-  }
-
-  expect state.trips.all().values()
-    == trips.fold(sent.map(it => it.attempt()).sorted_by(it => it.at))
+  earlier = List.filled_by(retries * 100, i => ann_asked(minute(0) + i * apart * 1s))
+  next = rides_of(stories).map(ride => Ride { ..ride, rider: "ann", cell: Cell { q: 0, r: 0 } })
+  var state = with_history(earlier)
+  record_all(edit state, in_any_order(next))
+  expect state.trips.all().values() == fold_of(earlier + next.map(ride => ride.booking()))
 }

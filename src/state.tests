@@ -2,6 +2,7 @@
 // would notice if a rule were weakened or removed.
 import ./bookings { RideRequest }
 import ./cars { Availability }
+import ./stories { minute }
 
 // The name of the first rule that this edit breaks, or "".
 fn broken_by(before: State, make_edit: fn(edit State)) -> Text {
@@ -72,8 +73,6 @@ test "a booking has its cars' earliest decline" {
 
 const here = Cell { q: 0, r: 0 }
 const there = Cell { q: 1, r: 0 }
-
-fn minute(n: Int) -> Moment { Moment.epoch() + n * 1m }
 
 // Saves a request whose id is its rider and its minute.
 fn ask(edit state: State, rider: Str, at: Int, canceled: Int? = none, picked_up: Int? = none) {

@@ -1,4 +1,4 @@
-fn minute(n: Int) -> Moment { Moment.epoch() + n * 1m }
+import ./stories { minute }
 
 fn asked(at: Int, canceled: Int? = none, picked_up: Int? = none, q: Int = 0) -> Attempt {
   Attempt {
