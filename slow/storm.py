@@ -13,7 +13,7 @@ import time
 import uuid
 
 sys.path.append(str(pathlib.Path(__file__).parent.parent / "test"))
-from rainy_day import MIDNIGHT, RAIN, WORKERS, connect, get, post, somewhere, start
+from harness import MIDNIGHT, RAIN, WORKERS, connect, get, post, somewhere, start
 
 RIDERS = 100_000
 TRIES = 6
