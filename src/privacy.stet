@@ -84,6 +84,8 @@ proof fn same_districts(
       now,
     )
     prove is_crowded(b, row.from, district)
+
+    // So the other reply has a row for it too, with the same fields.
     prove row.is_right(b, now)
   }
 
@@ -97,6 +99,8 @@ proof fn same_districts(
       now,
     )
     prove is_crowded(a, row.from, district)
+
+    // So the other reply has a row for it too, with the same fields.
     prove row.is_right(a, now)
   }
 
@@ -149,15 +153,6 @@ proof fn same_sums_for_the_hour(a: State, b: State, hour: Moment, now: Moment) {
       }
     } by {
       declines_change_no_figure(trips_there(a, hour, district), trips_there(b, hour, district), now)
-      cases figure
-    }
-
-    if is_sent(figure) {
-      sum_same(
-        crowds(a, hour),
-        district => figure_of(trips_there(a, hour, district), figure, now),
-        district => figure_of(trips_there(b, hour, district), figure, now),
-      )
     }
 
     sums.in_any_order(

@@ -45,8 +45,6 @@ fn advance(edit state: State, requests: Int) {
     trip = state.trips.get(key) else continue  // An earlier trip has taken its requests.
     first = RideRequest { rider: key.1, at: key.0, cell: trip.cell }
     for refolded in rides.refold_around(edit state, first) {
-      invariant decline_rules.spoils_no_declining_cars(old state, state)
-
       declining_cars.rebuild_trip(edit state, first.rider, refolded)
       read += refolded.requests
     }

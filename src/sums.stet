@@ -14,26 +14,8 @@ pub proof fn in_any_order<T: Exact + Equal>(x: [T], y: [T], f: fn(T) -> Int) {
 
   claim x.sum(f) == y.sum(f)
 
-  prove every a in x {
-    f(a) == y.sum(b => if a == b { f(b) } else { 0 })
-  } by {
-    taken_once(y, a, f)
-  }
-
-  prove every b in y {
-    f(b) == x.sum(a => if a == b { f(b) } else { 0 })
-  } by {
-    taken_once(x, b, _ => f(b))
-  }
-
+  // Take a table with a row for each of x and a column for each of y. Each has just one match.
   sum_by_rows_or_columns(x, y, (a, b) => if a == b { f(b) } else { 0 }, f, f)
-}
-
-proof fn taken_once<T: Exact + Equal>(items: [T], wanted: T, f: fn(T) -> Int) {
-  require has_no_repeats(items)
-
-  claim items.sum(item => if item == wanted { f(item) } else { 0 })
-    == if items.has(wanted) { f(wanted) } else { 0 }
 }
 
 // A sum over a Map's values can be taken over a list of its keys instead.

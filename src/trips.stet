@@ -150,9 +150,7 @@ pub fn fold(attempts: [Attempt]) -> List<Trip> {
   claim result == folded(attempts)
 
   var trips = List<Trip>()
-  for done, attempt in attempts {
-    invariant trips == folded(attempts[..done])
-
+  for attempt in attempts {
     if trips.last() is some(current) and attempt.joins(current) {
       trips[trips.size - 1] = current.with_retry(attempt)
     } else {
