@@ -33,7 +33,7 @@
 
 ### Reports
 - A retry counts in `requests` at its trip's place and time, and not its own. So a trip is shown to analysts where it began, even if its retries or its pickup were in a withheld district or an hour that isn't published. One that began in a withheld district isn't shown where its rider tried again.
-- Late news corrects the counts, even totals that were published. A decline that counted stops counting if a cancellation arrives that's dated before it.
+- A decline that counted stops counting if a cancellation arrives that's dated before it.
 - Open trips aren't unmet, so a shortage shows 30 to 90 minutes after its riders' last tries. A trip whose rider keeps retrying can still be open when its hour is published. It becomes abandoned as time passes, in its district and in the city's line, with no further post.
 - An `unexplained` trip is matched with the idle minutes of the cell and quarter hour where it started, which can be wrong both ways. Cars that left at 18:05 are blamed for riders who first asked at 18:12, and cars that stood from 18:15 beside riders who had asked at 18:14 aren't.
 - Idle minutes are rounded down to a tenth. Cells with no trips and no idle time aren't listed.
