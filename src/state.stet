@@ -54,7 +54,7 @@ pub type State {
   pub idle: store.Table<(Moment, Cell), Duration, store.OnDisk> = store.Table(),
 }
 
-// That table was first saved under another name.
+// A table keeps the name that it was first saved under, so that existing data opens.
 pub State is store.Tables { declining_cars as "decliners" }
 
 pub const database = saved_state.Database<State>.new()
@@ -92,9 +92,9 @@ pub State is saved_state.Stored {
     has_earliest = decline_rules.bookings_have_the_earliest(before, after)
     tx.guard_rule("a booking has its cars' earliest decline", has_earliest)
 
-    // These two speak of rows that the change doesn't touch, so they can't run in `keeps_rule`. As
-    // it does, they let off a change that skips its proofs. The tests that break a rule on purpose
-    // do that, and package.stet lets no route.
+    // These two are about every row, so they're proved and never run. The tests that break a rule
+    // on purpose set `skips_proof`, or the proofs would fail on them. `keeps_rule` makes the same
+    // exception by itself, and package.stet keeps every route from using it.
     if not tx.skips_proof {
       proved require if decline_rules.none_is_overlooked(before) {
         has_earliest and decline_rules.none_is_overlooked(after)
